@@ -1,0 +1,36 @@
+test "a line has a size, and may have a count and a comment" {
+  expect parse_line("24 100") == Bin { size: 24, count: 100 }
+  expect parse_line("\t 24\t100  # strings") == Bin { size: 24, count: 100 }
+  expect parse_line("0") == Bin { size: 0, count: 1 }
+  expect parse_line("1152921504606846976 0") == Bin { size: 1 << 60, count: 0 }
+  expect parse_line(each("", "  ", "# 24 100")) is none
+}
+
+test "anything else is refused" {
+  expect parse_line(each("x", "-8 1", "8 -1", "+8", "8 1.5", "8,1", "8 1 1")) fails :malformed
+  expect parse_line(each("1152921504606846977", "8 99999999999999999999")) fails :too_large
+}
+
+test "the counts can't overflow" {
+  var builder = Builder.new()
+  builder.add(Bin { size: 1, count: max_amount })
+  expect builder.add(Bin { size: 2, count: 1 }) fails :too_many_requests
+}
+
+type Few = Int where 0 <= it <= 5
+
+test "each size that's requested gets one bin, in order" (lines: List<(Few, Few)>) {
+  var builder = Builder.new(), counts = [0; 6]
+  for (size, count) in lines {
+    builder.add(Bin { size, count })
+    counts[size] += count
+  }
+
+  expected =
+    List.filled_by(6, size => Bin { size, count: counts[size] }).filter(bin => bin.count > 0)
+  if builder.finish() is some(histogram) {
+    expect histogram.bins == expected and histogram.requests == counts.sum()
+  } else {
+    expect expected.is_empty()
+  }
+}
