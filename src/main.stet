@@ -2,13 +2,25 @@
 import cli
 import io
 import system
+import ./classes
 import ./histogram { BadLine, Histogram }
 
 // Designs an allocator's size classes from a histogram of its live requests.
 // Each line of FILE, or of standard input, is SIZE COUNT, or just SIZE for one request.
-data Options { file: cli.FileOrDash? }
+data Options {
+  file: cli.FileOrDash?,
+  align: Alignment = 16,   // make every class a multiple of N
+  classes: Positive = 32,  // use at most N classes
+}
 
-Options is cli.Cli { file as "FILE" }
+Options is cli.Cli {
+  file as "FILE", align as "-a --align", classes as "-n --classes"
+}
+
+type Positive = Int where it >= 1, "must be at least 1"
+
+type Alignment = Int
+  where 1 <= it <= 1 << 30 and it.is_power_of_two(), "must be a power of two, up to 2^30"
 
 // Why a run ended early.
 data Stop { exit_code: u8, message: Text }
@@ -32,7 +44,11 @@ fn read_histogram(options: Options) -> Histogram {
 
 fn run(options: Options) {
   requests = read_histogram(options)
-  output = "{requests.requests} requests of {requests.bins.size} sizes\n"
+  chosen = classes.choose(requests, options.align, options.classes) catch classes.TooManyBytes {} {
+    fail refusal("the largest class times the number of requests is above 2^60")
+  }
+
+  output = "{requests.requests} requests in classes {chosen}\n"
   io.with_stdout(add => add(output)) catch e {
     fail Stop { exit_code: 3, message: "the output is incomplete: {e}" }
   }

@@ -14,7 +14,7 @@ fn refused(message: Str) -> CommandResult {
 test "a histogram comes from a file or from standard input" with scenarios {
   with_tool(() => {
     from_file = run_command("in")
-    expect from_file == CommandResult { stdout: "201 requests of 5 sizes\n" }
+    expect from_file == CommandResult { stdout: "201 requests in classes [16, 32, 112, 1008]\n" }
     expect run_command("", input: sample) == from_file
     expect run_command("-", input: sample.replace("\n", "\r\n")) == from_file
   })
@@ -27,5 +27,12 @@ test "input that can't be used is refused" with scenarios {
       == refused("line 3: expected SIZE or SIZE COUNT, in decimal digits")
     expect run_command("", input: "# nothing\n8 0\n")
       == refused("there are no requests to design for")
+  })
+}
+
+test "the alignment and the budget are options" with scenarios {
+  with_tool(() => {
+    expect run_command("in -a 8 -n 2").stdout == "201 requests in classes [32, 1000]\n"
+    for options in ["-a 0", "-a 24", "-n 0"] { expect run_command("in {options}").exit_code == 2 }
   })
 }

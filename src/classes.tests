@@ -1,0 +1,83 @@
+import ./samples { histogram_of, random_histogram }
+
+// Returns none if some request has no class.
+fn plain_waste(bins: [Bin], classes: [Int]) -> Int? {
+  var waste = 0
+  for bin in bins {
+    waste += bin.count * ((try classes.filter(class => class >= bin.size).min()) - bin.size)
+  }
+
+  waste
+}
+
+fn checked_waste(requests: Histogram, alignment: Int, budget: Int) -> Int? {
+  classes = choose(requests, alignment, budget)
+  expect classes.size <= budget and classes.is_sorted() and Set.of(classes).size == classes.size
+  expect classes.all(class => class > 0 and class % alignment == 0)
+  plain_waste(requests.bins, classes)
+}
+
+test "worked by hand" {
+  requests = histogram_of([(8, 100), (24, 50), (30, 40), (100, 10)])
+  expect choose(requests, 8, 1) == [104]
+  expect choose(requests, 8, 2) == [32, 104]
+  expect choose(requests, 8, 3) == [8, 32, 104]
+  expect choose(requests, 8, each(4, 5, Int.max_value())) == [8, 24, 32, 104]
+  expect choose(requests, 64, 3) == [64, 128]
+  expect choose(histogram_of([(0, 5)]), 16, 3) == [16]
+}
+
+test "no subset of the aligned sizes does better" (seed: u32) {
+  requests = random_histogram(seed, 1 + Int(seed) % 12, 33, if seed % 5 == 0 { 1000 } else { 3 })
+  var best = [Int.max_value(); 9]
+  for subset in 1..1 << 8 {
+    classes =
+      List.filled_by(8, i => 4 * (i + 1)).filter(class => (subset >> (class / 4 - 1)) & 1 == 1)
+    waste = plain_waste(requests.bins, classes) else continue
+    for budget in classes.size..=8 { best[budget] = min(best[budget], waste) }
+  }
+
+  for budget in 1..=8 { expect checked_waste(requests, 4, budget) == best[budget] }
+}
+
+// The textbook table, with a row for each budget. Returns the least waste for 1, 2, 3… classes.
+fn plain_least_wastes(bins: [Bin], alignment: Int) -> List<Int> {
+  var least = List<Int>()
+  var row = List.filled_by(bins.size + 1, end => if end == 0 { 0 } else { 1 << 61 })
+  for _ in bins {
+    for end in reverse 1..=bins.size {
+      class = max((bins[end - 1].size + alignment - 1) / alignment, 1) * alignment
+      var waste = 0
+      for start in reverse 0..end {
+        waste += bins[start].count * (class - bins[start].size)
+        row[end] = min(row[end], row[start] + waste)
+      }
+    }
+
+    least.push(row[bins.size])
+  }
+
+  least
+}
+
+fn expect_textbook_wastes(requests: Histogram, alignment: Int) {
+  for at, least in plain_least_wastes(requests.bins, alignment) {
+    expect checked_waste(requests, alignment, at + 1) == least
+  }
+}
+
+test "every budget agrees with the textbook table" (seed: u32) {
+  (sizes, counts) = [(40, 1), (300, 4), (5000, 1000), (1 << 30, 1 << 25)][seed % 4]
+  expect_textbook_wastes(random_histogram(seed, 24, sizes, counts), [1, 8, 16][seed % 3])
+}
+
+test "evenly spread sizes, where many choices tie" {
+  expect_textbook_wastes(histogram_of(List.filled_by(each(1..=30), i => (i + 1, 1))), each(1, 2))
+}
+
+test "the largest sums fit, and larger ones are refused" {
+  expect_textbook_wastes(histogram_of([(1, 1), (1 << 58, 1), (1 << 57, 2)]), 1)
+  expect_textbook_wastes(histogram_of([(1, 1 << 57), (2, 1), (4, (1 << 57) - 1)]), 1)
+  expect choose(histogram_of([(1 << 60, 1)]), 8, 2) == [1 << 60]
+  expect choose(histogram_of([(1, 1 << 60)]), 2, 2) fails TooManyBytes {}
+}

@@ -1,0 +1,16 @@
+// Histograms for the other tests.
+import random
+import ./histogram { Bin, Histogram }
+
+pub fn histogram_of(pairs: [(Int, Int)]) -> Histogram {
+  var builder = histogram.Builder.new()
+  for (size, count) in pairs { builder.add(Bin { size, count }) }
+  builder.finish() else panic("a sample has requests")
+}
+
+// Each of `lines` has a size below `sizes`, and a count of up to `counts`.
+pub fn random_histogram(seed: u32, lines: Int, sizes: Int, counts: Int) -> Histogram {
+  var rng = random.new(seed), pairs = List<(Int, Int)>()
+  for _ in 0..lines { pairs.push((rng.below(sizes), 1 + rng.below(counts))) }
+  histogram_of(pairs)
+}

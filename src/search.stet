@@ -1,0 +1,120 @@
+// Finds the best classes by dynamic programming.
+//
+// The bins are in order of size, so each class serves a run of them, and is as large as the run's
+// last bin needs. The bytes requested are fixed, so the least is lost when the least is handed out.
+//
+// The usual table has a row for each number of classes. This one has a single row: it ignores the
+// budget and charges a price for each class, and a binary search finds the price at which the
+// budget is met (Lagrangian relaxation). That takes at most 62 linear passes, whatever the budget.
+
+// A histogram, in the form that the search works on.
+pub data Demand {
+  needs: List<Int>,   // The smallest aligned class that holds each bin.
+  before: List<Int>,  // How many requests come before each bin, and lastly how many there are.
+}
+
+// The table for one price. Entry `end` is about serving just the first `end` bins.
+pub data Table {
+  price: Int,
+  costs: List<Int>,   // The least that the bytes handed out and the classes' prices can add up to.
+  starts: List<Int>,  // Where the last run starts, to get that cost.
+}
+
+// The table is the evidence that the classes are the best.
+pub data Proposal { classes: List<Int>, table: Table }
+
+pub fn propose(demand: Demand, budget: Int) -> Proposal {
+  require budget >= 1
+
+  price = lowest_price_within(demand, budget)
+  table = fill_table(demand, price)
+  var cuts = table.cuts()
+
+  // Several numbers of classes can tie at one price, so the count may have jumped past the budget.
+  // The cuts for the next price down are then among those that tie.
+  if price > 0 and cuts.size - 1 < budget {
+    cuts = splice(cuts, fill_table(demand, price - 1).cuts(), budget)
+  }
+
+  Proposal { classes: cuts[1..].map(end => demand.needs[end - 1]), table }
+}
+
+fn lowest_price_within(demand: Demand, budget: Int) -> Int {
+  // A second class can't save as much as it costs to give every request the largest one.
+  bins = demand.needs.size
+  var low = 0, high = demand.needs[bins - 1] * demand.before[bins]
+  while low < high {
+    middle = low + (high - low) / 2
+    if fill_table(demand, middle).cuts().size - 1 <= budget {
+      high = middle
+    } else {
+      low = middle + 1
+    }
+  }
+
+  low
+}
+
+// The cost of serving the first `end` bins if the last run starts at `start`, without its price.
+pub fn Demand.cost(self, costs: [Int], start: Int, end: Int) -> Int {
+  costs[start] + @needs[end - 1] * (@before[end] - @before[start])
+}
+
+// Each start's cost is a line in the last class's size, and both the slopes and the sizes come in
+// order. So the starts that can still win form a queue, and each joins and leaves it once (the
+// convex hull trick). A tie goes to the earliest start, which gives the fewest classes.
+fn fill_table(demand: Demand, price: Int) -> Table {
+  size = demand.before.size
+  var costs = List.filled(size, 0), starts = List.filled(size, 0)
+  var queue = List.filled(size, 0), front = 0, back = 0
+  for end in 1..size {
+    while back - front >= 2
+        and never_wins(demand.before, costs, queue[back - 2], queue[back - 1], end - 1) {
+      back -= 1
+    }
+
+    queue[back] = end - 1
+    back += 1
+
+    while back - front >= 2
+        and demand.cost(costs, queue[front + 1], end) < demand.cost(costs, queue[front], end) {
+      front += 1
+    }
+
+    starts[end] = queue[front]
+    costs[end] = demand.cost(costs, queue[front], end) + price
+  }
+
+  Table { price, costs, starts }
+}
+
+// Whether `late` overtakes `middle` no later than `middle` overtakes `early`.
+fn never_wins(before: [Int], costs: [Int], early: Int, middle: Int, late: Int) -> Bool {
+  i128(costs[late] - costs[middle]) * (before[middle] - before[early])
+    <= i128(costs[middle] - costs[early]) * (before[late] - before[middle])
+}
+
+// Where the runs begin and end, from 0 up to the number of bins.
+fn Table.cuts(self) -> List<Int> {
+  var end = @starts.size - 1
+  var cuts: List<Int> = [end]
+  while end > 0 {
+    end = @starts[end]
+    cuts.push(end)
+  }
+
+  cuts.reverse()
+  cuts
+}
+
+// Makes exactly `runs` runs from two sets of cuts that tie, one with fewer and one with more. Where
+// a run of `more` lies inside a run of `fewer`, crossing over from one to the other costs nothing.
+fn splice(fewer: [Int], more: [Int], runs: Int) -> List<Int> {
+  extra = runs - (fewer.size - 1)
+  var at = 1
+  while more[at + extra] > fewer[at] { at += 1 }
+
+  var cuts = copy more[..at + extra]
+  cuts.extend(fewer[at..])
+  cuts
+}
