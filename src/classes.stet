@@ -1,17 +1,87 @@
 // Chooses the classes that lose the fewest bytes to rounding.
+part proofs/classes
+
+import ./evidence
 import ./histogram { Bin, Histogram, max_amount }
-import ./search { Demand }
+import ./rounding { bytes_lost, smallest_fit }
+import ./search { Demand, Proposal, Table }
 
 // The search's sums wouldn't fit in an Int.
 pub data TooManyBytes {}
 
+// Whether the classes, in any order, are aligned, are within the budget and hold every request.
+pub spec fn is_allowed(classes: [Int], bins: [Bin], alignment: Int, budget: Int) -> Bool {
+  classes.size <= budget and are_aligned(classes, alignment) and every bin in bins {
+    any class in classes { class >= bin.size }
+  }
+}
+
+pub spec fn are_aligned(classes: [Int], alignment: Int) -> Bool {
+  alignment >= 1 and every class in classes { class > 0 and class % alignment == 0 }
+}
+
+pub spec fn is_best(classes: [Int], bins: [Bin], alignment: Int, budget: Int) -> Bool {
+  is_allowed(classes, bins, alignment, budget) and every rival: List<Int> {
+    if is_allowed(rival, bins, alignment, budget) {
+      bytes_lost(bins, classes) <= bytes_lost(bins, rival)
+    }
+  }
+}
+
 // Returns the classes in ascending order. There are fewer than `budget` only if more wouldn't help.
 pub fn choose(requests: Histogram, alignment: Int, budget: Int) -> List<Int> {
   require alignment >= 1, budget >= 1
+  claim if succeeds {
+    rounding.ascends(result) and is_best(result, requests.bins, alignment, budget)
+  }
 
   if need(requests.largest(), alignment) > max_amount / requests.requests { fail TooManyBytes {} }
 
-  search.propose(demand_of(requests.bins, alignment), budget).classes
+  demand = demand_of(requests.bins, alignment)
+  proposal = search.propose(demand, budget)
+  if not is_confirmed(proposal, requests, demand, alignment, budget) {
+    panic("the search's classes aren't the best")
+  }
+
+  proposal.classes
+}
+
+// With the classes' prices added, no choice costs less than the table's last entry. So a choice
+// that costs just that, and pays for the whole budget, hands out the fewest bytes.
+fn is_confirmed(
+  proposal: Proposal,
+  requests: Histogram,
+  demand: Demand,
+  alignment: Int,
+  budget: Int,
+) -> Bool {
+  proved require describes(demand, requests.bins, alignment)
+  claim if result {
+    rounding.ascends(proposal.classes)
+      and is_best(proposal.classes, requests.bins, alignment, budget)
+  }
+
+  classes = proposal.classes
+  table = proposal.table
+  bins = requests.bins
+  if not (1 <= classes.size <= budget and rounding.is_ascending(classes)) { return false }
+  if not classes.all(class => class > 0 and class % alignment == 0) { return false }
+  if classes[classes.size - 1] < requests.largest() { return false }
+
+  proof demand_is_in_order(demand, bins, alignment)
+  if not evidence.holds_up(demand, table) { return false }
+
+  waste = rounding.predict(bins, classes).sum(usage => usage.waste)
+  handed_out = bins.sum(bin => bin.count * bin.size) + waste
+  if handed_out + table.price * budget != table.costs[bins.size] { return false }
+
+  prove every rival: List<Int> {
+    if is_allowed(rival, bins, alignment, budget) { waste <= bytes_lost(bins, rival) }
+  } by {
+    no_rival_beats_table(demand, table, bins, alignment, budget, rival)
+  }
+
+  true
 }
 
 // The smallest class that could hold `size`. Even an empty request needs an address of its own.
@@ -23,9 +93,15 @@ fn need(size: Int, alignment: Int) -> Int {
 
 fn demand_of(bins: [Bin], alignment: Int) -> Demand {
   require alignment >= 1
+  claim if histogram.is_sorted(bins) { describes(result, bins, alignment) }
 
   var before: List<Int> = [0]
-  for at, bin in bins { before.push(before[at] + bin.count) }
+  for at, bin in bins {
+    invariant before.size == at + 1 and before[0] == 0
+    invariant every done in 0..at { before[done + 1] == before[done] + bins[done].count }
+
+    before.push(before[at] + bin.count)
+  }
 
   Demand { needs: bins.map(bin => need(bin.size, alignment)), before }
 }

@@ -81,3 +81,13 @@ test "the largest sums fit, and larger ones are refused" {
   expect choose(histogram_of([(1 << 60, 1)]), 8, 2) == [1 << 60]
   expect choose(histogram_of([(1, 1 << 60)]), 2, 2) fails TooManyBytes {}
 }
+
+test "the check turns down classes that aren't the best, or aren't allowed" {
+  requests = histogram_of([(8, 100), (24, 50), (30, 40), (100, 10)])
+  demand = demand_of(requests.bins, 8)
+  best = search.propose(demand, 3)
+  expect is_confirmed(best, requests, demand, 8, 3)
+
+  classes: List<Int> = each([8, 24, 104], [32, 104], [8, 30, 100], [8, 24, 32], [8, 24, 32, 104])
+  expect not is_confirmed(Proposal { ..best, classes }, requests, demand, 8, 3)
+}

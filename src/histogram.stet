@@ -10,6 +10,13 @@ pub data Bin { size: Amount, count: Amount }
 
 pub type Histogram { pub readonly bins: List<Bin>, pub readonly requests: Amount }
   where bins.size > 0
+  claim is_sorted(@bins)
+
+pub spec fn is_sorted(bins: [Bin]) -> Bool {
+  every j in 0..bins.size {
+    every i in 0..j { bins[i].size <= bins[j].size }
+  }
+}
 
 pub type BadLine = malformed | too_large | too_many_requests
 
