@@ -3,23 +3,28 @@ import cli
 import io
 import system
 import ./classes
+import ./design { Constraints, Design }
 import ./histogram { BadLine, Histogram }
+import ./report
 
 // Designs an allocator's size classes from a histogram of its live requests.
 // Each line of FILE, or of standard input, is SIZE COUNT, or just SIZE for one request.
 data Options {
   file: cli.FileOrDash?,
-  align: Alignment = 16,   // make every class a multiple of N
-  classes: Positive = 32,  // use at most N classes
-}
+  align: PowerOfTwo = 16,    // make every class a multiple of this
+  classes: Positive = 32,    // use at most this many classes
+  page: PowerOfTwo = 4096,   // the size of a page
+  max_pages: Positive = 16,  // the most pages in a slab, unless one block needs more
+} where align <= page, "--align is above --page"
 
 Options is cli.Cli {
-  file as "FILE", align as "-a --align", classes as "-n --classes"
+  file as "FILE", align as "-a --align BYTES", classes as "-n --classes N", page as "--page BYTES"
 }
 
 type Positive = Int where it >= 1, "must be at least 1"
 
-type Alignment = Int
+// A page of 1 GiB is the largest in common use, and leaves room to add up the slabs in an Int.
+type PowerOfTwo = Int
   where 1 <= it <= 1 << 30 and it.is_power_of_two(), "must be a power of two, up to 2^30"
 
 // Why a run ended early.
@@ -44,11 +49,18 @@ fn read_histogram(options: Options) -> Histogram {
 
 fn run(options: Options) {
   requests = read_histogram(options)
-  chosen = classes.choose(requests, options.align, options.classes) catch classes.TooManyBytes {} {
+  constraints = Constraints {
+    alignment: options.align,
+    budget: options.classes,
+    page_size: options.page,
+    max_pages: options.max_pages,
+  }
+
+  plan = Design.new(requests, constraints) catch classes.TooManyBytes {} {
     fail refusal("the largest class times the number of requests is above 2^60")
   }
 
-  output = "{requests.requests} requests in classes {chosen}\n"
+  output = [report.classes(plan), report.totals(plan.predicted())].join("\n")
   io.with_stdout(add => add(output)) catch e {
     fail Stop { exit_code: 3, message: "the output is incomplete: {e}" }
   }

@@ -14,7 +14,7 @@ fn refused(message: Str) -> CommandResult {
 test "a histogram comes from a file or from standard input" with scenarios {
   with_tool(() => {
     from_file = run_command("in")
-    expect from_file == CommandResult { stdout: "201 requests in classes [16, 32, 112, 1008]\n" }
+    expect from_file.stdout.starts_with("4 classes, aligned to 16, on pages of 4096\n")
     expect run_command("", input: sample) == from_file
     expect run_command("-", input: sample.replace("\n", "\r\n")) == from_file
   })
@@ -30,9 +30,32 @@ test "input that can't be used is refused" with scenarios {
   })
 }
 
-test "the alignment and the budget are options" with scenarios {
+test "a report, worked by hand" with scenarios {
+  expected = """
+    3 classes, aligned to 8, on pages of 256
+    class  size  requests  rounding  pages/slab  blocks/slab  slabs
+        0    32       190      2880           1            8     24
+        1   104        10        40           1            2      5
+        2  1000         1         0           4            1      1
+
+    bytes             predicted    share
+    requested              5200   61.55%
+    lost to rounding       2920   34.56%
+    unused in slabs         328    3.88%
+    all slabs              8448  100.00%
+
+    """
   with_tool(() => {
-    expect run_command("in -a 8 -n 2").stdout == "201 requests in classes [32, 1000]\n"
-    for options in ["-a 0", "-a 24", "-n 0"] { expect run_command("in {options}").exit_code == 2 }
+    expect run_command("in -a 8 -n 3 --page 256 --max-pages 4")
+      == CommandResult { stdout: expected }
+  })
+}
+
+test "options out of range are refused" with scenarios {
+  with_tool(() => {
+    for options in ["-a 0", "-a 24", "-n 0", "--page 1000", "--page 8", "--max-pages 0"] {
+      result = run_command("in {options}")
+      expect result.exit_code == 2 and result.stdout == ""
+    }
   })
 }

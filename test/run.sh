@@ -20,7 +20,7 @@ expect_text() {
 
 printf '8 100\n24 50\n' > in
 expect_exit 0 "$PROGRAM" in
-expect_text out '150 requests'
+expect_text out '2 classes'
 
 expect_exit 2 "$PROGRAM" missing
 expect_text err 'no such file or folder'

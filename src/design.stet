@@ -1,0 +1,55 @@
+// Puts a whole design together.
+import ./classes
+import ./histogram { Histogram }
+import ./rounding { Usage }
+import ./slabs { Slabs }
+
+pub data Constraints { alignment: Int, budget: Int, page_size: Int, max_pages: Int }
+
+pub data Class { size: Int, usage: Usage, slabs: Slabs }
+
+pub data Design { constraints: Constraints, classes: List<Class>, requested: Int }
+
+// Where the bytes of all the slabs go.
+pub data Totals {
+  requested: Int = 0,
+  rounding: Int = 0,  // The part of each block that its request didn't ask for.
+  unused: Int = 0,    // Slabs' tails and spare blocks.
+}
+
+pub fn Totals.all(self) -> Int { @requested + @rounding + @unused }
+
+pub fn Design.new(requests: Histogram, constraints: Constraints) -> Design {
+  claim if succeeds {
+    classes.is_best(result.sizes(), requests.bins, constraints.alignment, constraints.budget)
+  }
+
+  claim if succeeds {
+    result.waste() == rounding.bytes_lost(requests.bins, result.sizes())
+  }
+
+  sizes = classes.choose(requests, constraints.alignment, constraints.budget)
+  usages = rounding.predict(requests.bins, sizes)
+  var chosen = List<Class>()
+  for at, size in sizes {
+    invariant chosen.map(class => class.size) == sizes[..at]
+    invariant chosen.sum(class => class.usage.waste) == usages[..at].sum(usage => usage.waste)
+
+    usage = usages[at]
+    slab_plan = slabs.choose(size, usage.requests, constraints.page_size, constraints.max_pages)
+    chosen.push(Class { size, usage, slabs: slab_plan })
+  }
+
+  Design { constraints, classes: chosen, requested: requests.bins.sum(bin => bin.count * bin.size) }
+}
+
+pub fn Design.sizes(self) -> List<Int> { @classes.map(class => class.size) }
+
+pub fn Design.waste(self) -> Int { @classes.sum(class => class.usage.waste) }
+
+pub fn Design.predicted(self) -> Totals {
+  claim result.rounding == @waste()
+
+  carved = @classes.sum(class => class.slabs.total_pages()) * @constraints.page_size
+  Totals { requested: @requested, rounding: @waste(), unused: carved - @requested - @waste() }
+}

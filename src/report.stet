@@ -1,0 +1,40 @@
+// The design, as text for a person to read.
+import unicode { Align }
+import ./design { Design, Totals }
+
+pub fn classes(plan: Design) -> Text {
+  heading: List<Text> = [
+    "class", "size", "requests", "rounding", "pages/slab", "blocks/slab", "slabs",
+  ]
+  var rows: List<List<Text>> = [heading]
+  for index, class in plan.classes {
+    slabs = class.slabs
+    numbers = [
+      index,
+      class.size,
+      class.usage.requests,
+      class.usage.waste,
+      slabs.pages,
+      slabs.blocks,
+      slabs.count,
+    ]
+    rows.push(numbers.map(number => "{number}"))
+  }
+
+  limits = plan.constraints
+  "{plan.classes.size.with_noun("class", "classes")}, aligned to {limits.alignment}, on pages of {limits.page_size}\n"
+    + unicode.format_table(rows, [Align.right; 7])
+}
+
+pub fn totals(predicted: Totals) -> Text {
+  row_names = ["requested", "lost to rounding", "unused in slabs", "all slabs"]
+  var rows: List<List<Text>> = [["bytes", "predicted", "share"]]
+  for at, bytes in amounts(predicted) {
+    share = 100.0 * F64(bytes) / F64(predicted.all())
+    rows.push([row_names[at], "{bytes}", "{share.to_fixed(2)}%"])
+  }
+
+  unicode.format_table(rows, [Align.left, :right, :right])
+}
+
+fn amounts(of: Totals) -> [Int; 4] { [of.requested, of.rounding, of.unused, of.all()] }

@@ -1,0 +1,31 @@
+test choose {
+  64, 1000, 4096, 16     => Slabs { pages: 1, blocks: 64, count: 16 }
+  3072, 1000, 4096, 16   => Slabs { pages: 3, blocks: 4, count: 250 }
+  3072, 1000, 4096, 2    => Slabs { pages: 1, blocks: 1, count: 1000 }
+  3072, 1, 4096, 1 << 60 => Slabs { pages: 1, blocks: 1, count: 1 }
+  100_000, 3, 4096, 16   => Slabs { pages: 25, blocks: 1, count: 3 }
+}
+
+expect choose(1 << 60, 1, 4096, 1 << 60) == Slabs { pages: 1 << 48, blocks: 1, count: 1 }
+
+test "it agrees with laying the blocks out one by one" {
+  for class in 1..=40 {
+    for requests in [1, 2, 7, 30] {
+      var totals = List<(Int, Int)>()
+      for pages in 1..=6 {
+        if pages * 8 < class { continue }
+
+        var total = 0, room = 0
+        for _ in 0..requests {
+          if room < class { (total, room) = (total + pages, pages * 8) }
+          room -= class
+        }
+
+        totals.push((total, pages))
+      }
+
+      slabs = choose(class, requests, 8, 6)
+      expect totals.min() == (slabs.total_pages(), slabs.pages)
+    }
+  }
+}
