@@ -1,14 +1,21 @@
 // Puts a whole design together.
 import ./classes
 import ./histogram { Histogram }
+import ./lookup { Lookup }
 import ./rounding { Usage }
 import ./slabs { Slabs }
 
-pub data Constraints { alignment: Int, budget: Int, page_size: Int, max_pages: Int }
+pub data Constraints {
+  alignment: Int,
+  budget: Int,
+  page_size: Int,
+  max_pages: Int,
+  max_table_bytes: Int,
+}
 
 pub data Class { size: Int, usage: Usage, slabs: Slabs }
 
-pub data Design { constraints: Constraints, classes: List<Class>, requested: Int }
+pub data Design { constraints: Constraints, classes: List<Class>, lookup: Lookup, requested: Int }
 
 // Where the bytes of all the slabs go.
 pub data Totals {
@@ -28,7 +35,12 @@ pub fn Design.new(requests: Histogram, constraints: Constraints) -> Design {
     result.waste() == rounding.bytes_lost(requests.bins, result.sizes())
   }
 
+  claim if succeeds {
+    result.lookup.classes == result.sizes() and rounding.ascends(result.sizes())
+  }
+
   sizes = classes.choose(requests, constraints.alignment, constraints.budget)
+  table = Lookup.new(sizes, constraints.max_table_bytes)
   usages = rounding.predict(requests.bins, sizes)
   var chosen = List<Class>()
   for at, size in sizes {
@@ -40,7 +52,12 @@ pub fn Design.new(requests: Histogram, constraints: Constraints) -> Design {
     chosen.push(Class { size, usage, slabs: slab_plan })
   }
 
-  Design { constraints, classes: chosen, requested: requests.bins.sum(bin => bin.count * bin.size) }
+  Design {
+    constraints,
+    classes: chosen,
+    lookup: table,
+    requested: requests.bins.sum(bin => bin.count * bin.size),
+  }
 }
 
 pub fn Design.sizes(self) -> List<Int> { @classes.map(class => class.size) }

@@ -2,23 +2,30 @@
 import cli
 import io
 import system
+import ./byte_count { ByteCount }
 import ./classes
 import ./design { Constraints, Design }
 import ./histogram { BadLine, Histogram }
+import ./lookup
 import ./report
 
 // Designs an allocator's size classes from a histogram of its live requests.
 // Each line of FILE, or of standard input, is SIZE COUNT, or just SIZE for one request.
 data Options {
   file: cli.FileOrDash?,
-  align: PowerOfTwo = 16,    // make every class a multiple of this
-  classes: Positive = 32,    // use at most this many classes
-  page: PowerOfTwo = 4096,   // the size of a page
+  align: PowerOfTwo = 16,  // make every class a multiple of this
+  classes: Positive = 32,  // use at most this many classes
+  page: PowerOfTwo = 4096,  // the size of a page
   max_pages: Positive = 16,  // the most pages in a slab, unless one block needs more
+  max_table: ByteCount = ByteCount { bytes: 64 << 10 },  // the largest lookup table to accept
 } where align <= page, "--align is above --page"
 
 Options is cli.Cli {
-  file as "FILE", align as "-a --align BYTES", classes as "-n --classes N", page as "--page BYTES"
+  file as "FILE",
+  align as "-a --align BYTES",
+  classes as "-n --classes N",
+  page as "--page BYTES",
+  max_table as "--max-table BYTES"
 }
 
 type Positive = Int where it >= 1, "must be at least 1"
@@ -47,20 +54,29 @@ fn read_histogram(options: Options) -> Histogram {
   builder.finish() else fail refusal("there are no requests to design for")
 }
 
-fn run(options: Options) {
-  requests = read_histogram(options)
+fn make_design(requests: Histogram, options: Options) -> Design {
   constraints = Constraints {
     alignment: options.align,
     budget: options.classes,
     page_size: options.page,
     max_pages: options.max_pages,
+    max_table_bytes: options.max_table.bytes,
   }
 
-  plan = Design.new(requests, constraints) catch classes.TooManyBytes {} {
-    fail refusal("the largest class times the number of requests is above 2^60")
+  Design.new(requests, constraints) catch e {
+    fail refusal(match e {
+      classes.TooManyBytes(_) => "the largest class times the number of requests is above 2^60"
+      lookup.TooLarge(table) =>
+        "the lookup table would take {table.bytes} bytes: raise --max-table or --align"
+    })
   }
+}
 
-  output = [report.classes(plan), report.totals(plan.predicted())].join("\n")
+fn run(options: Options) {
+  requests = read_histogram(options)
+  plan = make_design(requests, options)
+  output =
+    [report.classes(plan), report.totals(plan.predicted()), report.table(plan.lookup)].join("\n")
   io.with_stdout(add => add(output)) catch e {
     fail Stop { exit_code: 3, message: "the output is incomplete: {e}" }
   }

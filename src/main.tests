@@ -44,6 +44,9 @@ test "a report, worked by hand" with scenarios {
     unused in slabs         328    3.88%
     all slabs              8448  100.00%
 
+    lookup table of 126 bytes: class = table[(size + 7) >> 3]
+      0*5 1*9 2*112
+
     """
   with_tool(() => {
     expect run_command("in -a 8 -n 3 --page 256 --max-pages 4")
@@ -57,5 +60,13 @@ test "options out of range are refused" with scenarios {
       result = run_command("in {options}")
       expect result.exit_code == 2 and result.stdout == ""
     }
+  })
+}
+
+test "a design whose table isn't small is refused" with scenarios {
+  with_tool(() => {
+    expect run_command("", input: "16\n2097152\n")
+      == refused("the lookup table would take 131073 bytes: raise --max-table or --align")
+    expect run_command("--max-table 129K", input: "16\n2097152\n").exit_code == 0
   })
 }

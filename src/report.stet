@@ -1,6 +1,7 @@
 // The design, as text for a person to read.
 import unicode { Align }
 import ./design { Design, Totals }
+import ./lookup { Lookup }
 
 pub fn classes(plan: Design) -> Text {
   heading: List<Text> = [
@@ -38,3 +39,18 @@ pub fn totals(predicted: Totals) -> Text {
 }
 
 fn amounts(of: Totals) -> [Int; 4] { [of.requested, of.rounding, of.unused, of.all()] }
+
+// Lists the entries, with `3*5` for five entries in a row that are all 3.
+pub fn table(of: Lookup) -> Text {
+  var text = "lookup table of {of.bytes()} bytes: class = table[{index_formula(of)}]\n"
+  var runs = List<Text>()
+  for run in of.entries.chunks_by(entry => entry) {
+    runs.push(if run.size == 1 { "{run[0]}" } else { "{run[0]}*{run.size}" })
+  }
+
+  for line in runs.chunks(12) { text.add("  {line.join(" ")}\n") }
+
+  text
+}
+
+fn index_formula(of: Lookup) -> Text { "(size + {(1 << of.shift) - 1}) >> {of.shift}" }

@@ -1,0 +1,77 @@
+// The table that takes a request's size to its class.
+//
+// Every class is a multiple of 2^shift, so all the sizes in one step of that length share a class,
+// and an entry. The shift is the largest that the classes allow, which may be above the
+// alignment's.
+import ./rounding { ascends }
+
+pub type Shift = Int where 0 <= it <= 62
+
+pub type Lookup {
+  pub readonly classes: List<Int>,
+  pub readonly shift: Shift,
+  pub readonly entries: List<u32>,
+}
+  claim every class in @classes { class % (1 << @shift) == 0 }
+  claim every step, entry in @entries { is_first_fit(@classes, entry, step << @shift) }
+
+// Whether class number `index` holds `size`, and no earlier one does.
+pub spec fn is_first_fit(classes: [Int], index: Int, size: Int) -> Bool {
+  0 <= index < classes.size
+    and classes[index] >= size
+    and every earlier in 0..index { classes[earlier] < size }
+}
+
+pub data TooLarge { bytes: Int }
+
+pub fn Lookup.new(classes: [Int], max_bytes: Int) -> Lookup {
+  require classes.size > 0 and classes[0] > 0, rounding.is_ascending(classes)
+  claim if succeeds { result.classes == classes and result.bytes() <= max_bytes }
+
+  // The table reaches the largest class.
+  claim if succeeds {
+    (result.entries.size - 1) << result.shift == classes[classes.size - 1]
+  }
+
+  shift = common_shift(classes)
+  steps = (classes[classes.size - 1] >> shift) + 1
+  bytes = steps * entry_bytes(classes.size)
+  if bytes > max_bytes { fail TooLarge { bytes } }
+
+  var entries = List<u32>()
+  for step in 0..steps {
+    invariant entries.size == step
+    invariant every done, entry in entries { is_first_fit(classes, entry, done << shift) }
+
+    entries.push(u32(classes.partition_point(class => class < step << shift)))
+  }
+
+  Lookup { classes, shift, entries }
+}
+
+// Returns the number of the class, by one read of the table.
+pub inline fn Lookup.class_of(self, size: Int) -> Int {
+  require size >= 0
+  claim is_first_fit(@classes, result, size)
+  claim if ascends(@classes) { @classes[result] == rounding.smallest_fit(@classes, size) }
+
+  @entries[(size + (1 << @shift) - 1) >> @shift]
+}
+
+// The table's size in an allocator, which stores each entry as narrowly as it can.
+pub fn Lookup.bytes(self) -> Int { @entries.size * entry_bytes(@classes.size) }
+
+pub table entry_bytes(classes: Int) -> Int {
+  ..=256    => 1
+  ..=65_536 => 2
+  else      => 4
+}
+
+fn common_shift(classes: [Int]) -> Shift {
+  claim every class in classes { class % (1 << result) == 0 }
+
+  var shift: Shift = 0
+  while shift < 62 and classes.all(class => class % (2 << shift) == 0) { shift += 1 }
+
+  shift
+}
