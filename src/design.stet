@@ -64,6 +64,8 @@ pub fn Design.sizes(self) -> List<Int> { @classes.map(class => class.size) }
 
 pub fn Design.waste(self) -> Int { @classes.sum(class => class.usage.waste) }
 
+pub fn Design.slab_bytes(self, class: Class) -> Int { class.slabs.pages * @constraints.page_size }
+
 pub fn Design.predicted(self) -> Totals {
   claim result.rounding == @waste()
 

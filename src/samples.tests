@@ -1,5 +1,6 @@
-// Histograms for the other tests.
+// Histograms and designs for the other tests.
 import random
+import ./design { Constraints, Design }
 import ./histogram { Bin, Histogram }
 
 pub fn histogram_of(pairs: [(Int, Int)]) -> Histogram {
@@ -13,4 +14,15 @@ pub fn random_histogram(seed: u32, lines: Int, sizes: Int, counts: Int) -> Histo
   var rng = random.new(seed), pairs = List<(Int, Int)>()
   for _ in 0..lines { pairs.push((rng.below(sizes), 1 + rng.below(counts))) }
   histogram_of(pairs)
+}
+
+// The pages are tiny, so that a few requests fill several slabs.
+pub fn design_for(requests: Histogram, alignment: Int, budget: Int) -> Design {
+  Design.new(requests, Constraints {
+    alignment,
+    budget,
+    page_size: 64,
+    max_pages: 4,
+    max_table_bytes: 1 << 16,
+  })
 }

@@ -1,0 +1,67 @@
+// A slab allocator that runs a design in a real block of memory.
+//
+// Each byte says what it's being used for, so the waste can be counted from the memory alone. As a
+// debugging allocator does, this one fills each block with junk as it hands it out. The caller
+// overwrites what it asked for, so the junk that's left was lost to rounding.
+import ./design { Design, Totals }
+
+const untouched: u8 = 0
+const junk: u8 = 0xa5
+const written: u8 = 0xff
+
+// The part of a class's newest slab that hasn't been handed out.
+data Cursor { next: Int = 0, end: Int = 0 }
+
+pub type Region {
+  plan: read Design,
+  memory: List<u8>,
+  carved: Int = 0,  // The slabs lie end to end, up to here.
+  cursors: List<Cursor>,
+}
+
+pub fn Region.new(plan: Design, bytes: Size) -> Region {
+  Region {
+    plan,
+    memory: List.filled(bytes, untouched),
+    cursors: List.filled(plan.classes.size, Cursor {}),
+  }
+}
+
+// Returns the block's offset, or none if it needs a new slab and there's no room for one.
+pub fn Region.allocate(edit self, size: Int) -> Int? {
+  index = @plan.lookup.class_of(size)
+  class = @plan.classes[index]
+  edit cursor = @cursors[index]
+  if cursor.end - cursor.next < class.size {
+    slab_bytes = @plan.slab_bytes(class)
+    if @memory.size - @carved < slab_bytes { return none }
+
+    cursor = Cursor { next: @carved, end: @carved + slab_bytes }
+    @carved += slab_bytes
+  }
+
+  block = cursor.next
+  cursor.next += class.size
+  @memory[block..cursor.next].fill(junk)
+  block
+}
+
+pub fn Region.write(edit self, block: Int, size: Int) { @memory[block..block + size].fill(written) }
+
+// Counts the bytes in the slabs. If two blocks overlapped, too few would be marked.
+pub fn Region.measure(self) -> Totals {
+  slabs = @memory[..@carved]
+  Totals {
+    requested: count_bytes(slabs, written),
+    rounding: count_bytes(slabs, junk),
+    unused: count_bytes(slabs, untouched),
+  }
+}
+
+pub fn Region.free_all(edit self) {
+  @memory[..@carved].fill(untouched)
+  @cursors.fill(Cursor {})
+  @carved = 0
+}
+
+simd fn count_bytes(memory: [u8], mark: u8) -> Int { memory.count(byte => byte == mark) }
