@@ -26,6 +26,12 @@ pub data Totals {
 
 pub fn Totals.all(self) -> Int { @requested + @rounding + @unused }
 
+pub fn Totals.add(edit self, more: Totals) {
+  @requested += more.requested
+  @rounding += more.rounding
+  @unused += more.unused
+}
+
 pub fn Design.new(requests: Histogram, constraints: Constraints) -> Design {
   claim if succeeds {
     classes.is_best(result.sizes(), requests.bins, constraints.alignment, constraints.budget)

@@ -8,6 +8,7 @@ import ./design { Constraints, Design }
 import ./histogram { BadLine, Histogram }
 import ./lookup
 import ./report
+import ./trial { Trial }
 
 // Designs an allocator's size classes from a histogram of its live requests.
 // Each line of FILE, or of standard input, is SIZE COUNT, or just SIZE for one request.
@@ -18,6 +19,8 @@ data Options {
   page: PowerOfTwo = 4096,  // the size of a page
   max_pages: Positive = 16,  // the most pages in a slab, unless one block needs more
   max_table: ByteCount = ByteCount { bytes: 64 << 10 },  // the largest lookup table to accept
+  region: ByteCount = ByteCount { bytes: 256 << 20 },  // the most memory to test in
+  no_test: Bool,  // skip the test, which writes every byte of every request
 } where align <= page, "--align is above --page"
 
 Options is cli.Cli {
@@ -25,7 +28,8 @@ Options is cli.Cli {
   align as "-a --align BYTES",
   classes as "-n --classes N",
   page as "--page BYTES",
-  max_table as "--max-table BYTES"
+  max_table as "--max-table BYTES",
+  region as "--region BYTES"
 }
 
 type Positive = Int where it >= 1, "must be at least 1"
@@ -72,11 +76,28 @@ fn make_design(requests: Histogram, options: Options) -> Design {
   }
 }
 
+fn test_design(plan: Design, requests: Histogram, options: Options) -> Trial {
+  trial.run(plan, requests, options.region.bytes) catch e {
+    fail match e {
+      trial.SlabTooLarge(slab) =>
+        refusal("a slab of {slab.bytes} bytes doesn't fit in the region: raise --region")
+      trial.Discrepancy(found) => Stop {
+        exit_code: 1,
+        message: "the test failed: {found}, where {plan.predicted()} was predicted",
+      }
+    }
+  }
+}
+
 fn run(options: Options) {
   requests = read_histogram(options)
   plan = make_design(requests, options)
-  output =
-    [report.classes(plan), report.totals(plan.predicted()), report.table(plan.lookup)].join("\n")
+  tested: Trial? = if options.no_test { none } else { test_design(plan, requests, options) }
+  output = [
+    report.classes(plan),
+    report.totals(plan.predicted(), tested),
+    report.table(plan.lookup),
+  ].join("\n")
   io.with_stdout(add => add(output)) catch e {
     fail Stop { exit_code: 3, message: "the output is incomplete: {e}" }
   }

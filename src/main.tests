@@ -38,11 +38,12 @@ test "a report, worked by hand" with scenarios {
         1   104        10        40           1            2      5
         2  1000         1         0           4            1      1
 
-    bytes             predicted    share
-    requested              5200   61.55%
-    lost to rounding       2920   34.56%
-    unused in slabs         328    3.88%
-    all slabs              8448  100.00%
+    bytes             predicted  measured    share
+    requested              5200      5200   61.55%
+    lost to rounding       2920      2920   34.56%
+    unused in slabs         328       328    3.88%
+    all slabs              8448      8448  100.00%
+    measured in a region of 8448 bytes, in 1 round
 
     lookup table of 126 bytes: class = table[(size + 7) >> 3]
       0*5 1*9 2*112
@@ -68,5 +69,17 @@ test "a design whose table isn't small is refused" with scenarios {
     expect run_command("", input: "16\n2097152\n")
       == refused("the lookup table would take 131073 bytes: raise --max-table or --align")
     expect run_command("--max-table 129K", input: "16\n2097152\n").exit_code == 0
+  })
+}
+
+test "the region's size can be limited, and the test can be skipped" with scenarios {
+  with_tool(() => {
+    expect run_command("in --region 8K").stdout.contains("a region of 8192 bytes, in 2 rounds\n")
+    expect run_command("in --region 1K")
+      == refused("a slab of 4096 bytes doesn't fit in the region: raise --region")
+
+    untested = run_command("--no-test", input: "15 1000000000000000").stdout
+    expect untested.contains("lost to rounding   1000000000000000         -    6.25%\n")
+    expect untested.contains("not tested\n")
   })
 }

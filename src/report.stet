@@ -2,6 +2,7 @@
 import unicode { Align }
 import ./design { Design, Totals }
 import ./lookup { Lookup }
+import ./trial { Trial }
 
 pub fn classes(plan: Design) -> Text {
   heading: List<Text> = [
@@ -27,15 +28,21 @@ pub fn classes(plan: Design) -> Text {
     + unicode.format_table(rows, [Align.right; 7])
 }
 
-pub fn totals(predicted: Totals) -> Text {
+pub fn totals(predicted: Totals, tested: Trial?) -> Text {
   row_names = ["requested", "lost to rounding", "unused in slabs", "all slabs"]
-  var rows: List<List<Text>> = [["bytes", "predicted", "share"]]
+  var rows: List<List<Text>> = [["bytes", "predicted", "measured", "share"]]
   for at, bytes in amounts(predicted) {
+    measured = if tested is some(done) { "{amounts(done.measured)[at]}" } else { "-" }
     share = 100.0 * F64(bytes) / F64(predicted.all())
-    rows.push([row_names[at], "{bytes}", "{share.to_fixed(2)}%"])
+    rows.push([row_names[at], "{bytes}", measured, "{share.to_fixed(2)}%"])
   }
 
-  unicode.format_table(rows, [Align.left, :right, :right])
+  unicode.format_table(rows, [Align.left, :right, :right, :right]) + "{verdict(tested)}\n"
+}
+
+fn verdict(tested: Trial?) -> Text {
+  done = tested else return "not tested"
+  "measured in a region of {done.region_bytes} bytes, in {done.rounds.with_noun("round", "rounds")}"
 }
 
 fn amounts(of: Totals) -> [Int; 4] { [of.requested, of.rounding, of.unused, of.all()] }
