@@ -50,12 +50,16 @@ pub fn Region.write(edit self, block: Int, size: Int) { @memory[block..block + s
 
 // Counts the bytes in the slabs. If two blocks overlapped, too few would be marked.
 pub fn Region.measure(self) -> Totals {
-  slabs = @memory[..@carved]
-  Totals {
-    requested: count_bytes(slabs, written),
-    rounding: count_bytes(slabs, junk),
-    unused: count_bytes(slabs, untouched),
+  var totals = Totals {}
+
+  // A chunk stays in the cache for all three counts.
+  for chunk in @memory[..@carved].chunks(chunk_bytes) {
+    totals.requested += count_bytes(chunk, written)
+    totals.rounding += count_bytes(chunk, junk)
+    totals.unused += count_bytes(chunk, untouched)
   }
+
+  totals
 }
 
 pub fn Region.free_all(edit self) {
@@ -64,4 +68,14 @@ pub fn Region.free_all(edit self) {
   @carved = 0
 }
 
-simd fn count_bytes(memory: [u8], mark: u8) -> Int { memory.count(byte => byte == mark) }
+// A count of this many bytes fits in a u16, which keeps the vector lanes narrow.
+const chunk_bytes = 1 << 14
+
+simd fn count_bytes(chunk: [u8], mark: u8) -> Int {
+  require chunk.size <= chunk_bytes
+
+  var count = u16(0)
+  for byte in chunk { count +%= u16(byte == mark) }
+
+  count
+}

@@ -44,3 +44,13 @@ test "in any order, blocks are aligned, apart and inside a slab of their class" 
     blocks.push((block, block + class))
   }
 }
+
+test "a block is measured whole, across the edges of chunks" {
+  size = each(chunk_bytes - 1, chunk_bytes, chunk_bytes + 1, 100_000)
+  plan = design_for(histogram_of([(100_000, 1)]), alignment: 8, budget: 1)
+  var region = Region.new(plan, 1 << 17)
+  expect region.allocate(size) == 0
+
+  region.write(0, size)
+  expect region.measure() == Totals { requested: size, rounding: 100_000 - size, unused: 32 }
+}
