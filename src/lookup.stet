@@ -58,6 +58,9 @@ pub inline fn Lookup.class_of(self, size: Int) -> Int {
   @entries[(size + (1 << @shift) - 1) >> @shift]
 }
 
+// The index that `class_of` reads, in C's notation.
+pub fn Lookup.index_formula(self) -> Text { "(size + {(1 << @shift) - 1}) >> {@shift}" }
+
 // The table's size in an allocator, which stores each entry as narrowly as it can.
 pub fn Lookup.bytes(self) -> Int { @entries.size * entry_bytes(@classes.size) }
 

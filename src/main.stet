@@ -3,6 +3,7 @@ import cli
 import io
 import system
 import ./byte_count { ByteCount }
+import ./c_header
 import ./classes
 import ./design { Constraints, Design }
 import ./histogram { BadLine, Histogram }
@@ -21,6 +22,7 @@ data Options {
   max_table: ByteCount = ByteCount { bytes: 64 << 10 },  // the largest lookup table to accept
   region: ByteCount = ByteCount { bytes: 256 << 20 },  // the most memory to test in
   no_test: Bool,  // skip the test, which writes every byte of every request
+  format: Format = :report,  // print a report, or a header for C
 } where align <= page, "--align is above --page"
 
 Options is cli.Cli {
@@ -29,9 +31,11 @@ Options is cli.Cli {
   classes as "-n --classes N",
   page as "--page BYTES",
   max_table as "--max-table BYTES",
-  region as "--region BYTES"
+  region as "--region BYTES",
+  format as "--format"
 }
 
+type Format = report | c
 type Positive = Int where it >= 1, "must be at least 1"
 
 // A page of 1 GiB is the largest in common use, and leaves room to add up the slabs in an Int.
@@ -93,11 +97,11 @@ fn run(options: Options) {
   requests = read_histogram(options)
   plan = make_design(requests, options)
   tested: Trial? = if options.no_test { none } else { test_design(plan, requests, options) }
-  output = [
-    report.classes(plan),
-    report.totals(plan.predicted(), tested),
-    report.table(plan.lookup),
-  ].join("\n")
+  output = match options.format {
+    :report => report.of(plan, tested)
+    :c => c_header.of(plan)
+  }
+
   io.with_stdout(add => add(output)) catch e {
     fail Stop { exit_code: 3, message: "the output is incomplete: {e}" }
   }

@@ -83,3 +83,13 @@ test "the region's size can be limited, and the test can be skipped" with scenar
     expect untested.contains("not tested\n")
   })
 }
+
+test "the C header has the classes, their slabs and the table" with scenarios {
+  with_tool(() => {
+    header = run_command("--format c --page 64", input: "16 4\n40 4\n").stdout
+    expect header.contains("uint64_t size_class_bytes[2] = \{\n  16, 48,\n};")
+    expect header.contains("uint64_t size_class_pages[2] = \{\n  1, 3,\n};")
+    expect header.contains("uint8_t size_class_table[4] = \{\n  0, 0, 1, 1,\n};")
+    expect header.contains("return size_class_table[(size + 15) >> 4];")
+  })
+}

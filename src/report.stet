@@ -4,7 +4,11 @@ import ./design { Design, Totals }
 import ./lookup { Lookup }
 import ./trial { Trial }
 
-pub fn classes(plan: Design) -> Text {
+pub fn of(plan: Design, tested: Trial?) -> Text {
+  [classes(plan), totals(plan.predicted(), tested), lookup_table(plan.lookup)].join("\n")
+}
+
+fn classes(plan: Design) -> Text {
   heading: List<Text> = [
     "class", "size", "requests", "rounding", "pages/slab", "blocks/slab", "slabs",
   ]
@@ -28,7 +32,7 @@ pub fn classes(plan: Design) -> Text {
     + unicode.format_table(rows, [Align.right; 7])
 }
 
-pub fn totals(predicted: Totals, tested: Trial?) -> Text {
+fn totals(predicted: Totals, tested: Trial?) -> Text {
   row_names = ["requested", "lost to rounding", "unused in slabs", "all slabs"]
   var rows: List<List<Text>> = [["bytes", "predicted", "measured", "share"]]
   for at, bytes in amounts(predicted) {
@@ -45,13 +49,15 @@ fn verdict(tested: Trial?) -> Text {
   "measured in a region of {done.region_bytes} bytes, in {done.rounds.with_noun("round", "rounds")}"
 }
 
-fn amounts(of: Totals) -> [Int; 4] { [of.requested, of.rounding, of.unused, of.all()] }
+fn amounts(bytes: Totals) -> [Int; 4] {
+  [bytes.requested, bytes.rounding, bytes.unused, bytes.all()]
+}
 
 // Lists the entries, with `3*5` for five entries in a row that are all 3.
-pub fn table(of: Lookup) -> Text {
-  var text = "lookup table of {of.bytes()} bytes: class = table[{index_formula(of)}]\n"
+fn lookup_table(table: Lookup) -> Text {
+  var text = "lookup table of {table.bytes()} bytes: class = table[{table.index_formula()}]\n"
   var runs = List<Text>()
-  for run in of.entries.chunks_by(entry => entry) {
+  for run in table.entries.chunks_by(entry => entry) {
     runs.push(if run.size == 1 { "{run[0]}" } else { "{run[0]}*{run.size}" })
   }
 
@@ -59,5 +65,3 @@ pub fn table(of: Lookup) -> Text {
 
   text
 }
-
-fn index_formula(of: Lookup) -> Text { "(size + {(1 << of.shift) - 1}) >> {of.shift}" }
