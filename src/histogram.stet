@@ -53,6 +53,14 @@ pub fn Builder.finish(self) -> Histogram? {
 
 pub fn Histogram.largest(self) -> Amount { @bins[@bins.size - 1].size }
 
+// The requests for at most `max_size` bytes, or none if there aren't any.
+pub fn Histogram.up_to(self, max_size: Int) -> Histogram? {
+  bins = @bins.filter(bin => bin.size <= max_size)
+  if bins.is_empty() { return none }
+
+  Histogram { bins, requests: bins.sum(bin => bin.count) }
+}
+
 // Reads `SIZE COUNT`, or `SIZE` for one request. Returns none for a blank line or a # comment.
 pub fn parse_line(line: [u8]) -> Bin? {
   var words = line.cut('#').0.words()

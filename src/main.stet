@@ -17,6 +17,7 @@ data Options {
   file: cli.FileOrDash?,
   align: PowerOfTwo = 16,  // make every class a multiple of this
   classes: Positive = 32,  // use at most this many classes
+  max_size: ByteCount?,  // leave out larger requests, for a page allocator to serve
   page: PowerOfTwo = 4096,  // the size of a page
   max_pages: Positive = 16,  // the most pages in a slab, unless one block needs more
   max_table: ByteCount = ByteCount { bytes: 64 << 10 },  // the largest lookup table to accept
@@ -29,6 +30,7 @@ Options is cli.Cli {
   file as "FILE",
   align as "-a --align BYTES",
   classes as "-n --classes N",
+  max_size as "--max-size BYTES",
   page as "--page BYTES",
   max_table as "--max-table BYTES",
   region as "--region BYTES",
@@ -62,6 +64,17 @@ fn read_histogram(options: Options) -> Histogram {
   builder.finish() else fail refusal("there are no requests to design for")
 }
 
+fn without_large(requests: Histogram, options: Options) -> Histogram {
+  limit = options.max_size else return requests
+  kept = requests.up_to(limit.bytes) else fail refusal("every request is above --max-size")
+  left_out = requests.requests - kept.requests
+  if left_out > 0 {
+    Log.line("sizeclass: requests left out by --max-size: {left_out}")
+  }
+
+  kept
+}
+
 fn make_design(requests: Histogram, options: Options) -> Design {
   constraints = Constraints {
     alignment: options.align,
@@ -75,7 +88,7 @@ fn make_design(requests: Histogram, options: Options) -> Design {
     fail refusal(match e {
       classes.TooManyBytes(_) => "the largest class times the number of requests is above 2^60"
       lookup.TooLarge(table) =>
-        "the lookup table would take {table.bytes} bytes: raise --max-table or --align"
+        "the lookup table would take {table.bytes} bytes: set --max-size, or raise --max-table"
     })
   }
 }
@@ -94,7 +107,7 @@ fn test_design(plan: Design, requests: Histogram, options: Options) -> Trial {
 }
 
 fn run(options: Options) {
-  requests = read_histogram(options)
+  requests = without_large(read_histogram(options), options)
   plan = make_design(requests, options)
   tested: Trial? = if options.no_test { none } else { test_design(plan, requests, options) }
   output = match options.format {

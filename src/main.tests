@@ -67,7 +67,7 @@ test "options out of range are refused" with scenarios {
 test "a design whose table isn't small is refused" with scenarios {
   with_tool(() => {
     expect run_command("", input: "16\n2097152\n")
-      == refused("the lookup table would take 131073 bytes: raise --max-table or --align")
+      == refused("the lookup table would take 131073 bytes: set --max-size, or raise --max-table")
     expect run_command("--max-table 129K", input: "16\n2097152\n").exit_code == 0
   })
 }
@@ -91,5 +91,17 @@ test "the C header has the classes, their slabs and the table" with scenarios {
     expect header.contains("uint64_t size_class_pages[2] = \{\n  1, 3,\n};")
     expect header.contains("uint8_t size_class_table[4] = \{\n  0, 0, 1, 1,\n};")
     expect header.contains("return size_class_table[(size + 15) >> 4];")
+  })
+}
+
+test "requests above --max-size are left out, and counted" with scenarios {
+  with_tool(() => {
+    expect run_command("in --max-size 1000") == run_command("in")
+    expect run_command("in --max-size 99") == CommandResult {
+      stdout: run_command("", input: "8 100\n24 50\n30 40\n").stdout,
+      stderr: "sizeclass: requests left out by --max-size: 11\n",
+    }
+
+    expect run_command("in --max-size 7") == refused("every request is above --max-size")
   })
 }
