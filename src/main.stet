@@ -15,16 +15,16 @@ import ./trial { Trial }
 // Each line of FILE, or of standard input, is SIZE COUNT, or just SIZE for one request.
 data Options {
   file: cli.FileOrDash?,
-  align: PowerOfTwo = 16,  // make every class a multiple of this
+  align: PowerOfTwo = ByteCount { bytes: 16 },  // make every class a multiple of this
   classes: Positive = 32,  // use at most this many classes
   max_size: ByteCount?,  // leave out larger requests, for a page allocator to serve
-  page: PowerOfTwo = 4096,  // the size of a page
+  page: PowerOfTwo = ByteCount { bytes: 4096 },  // the size of a page
   max_pages: Positive = 16,  // the most pages in a slab, unless one block needs more
   max_table: ByteCount = ByteCount { bytes: 64 << 10 },  // the largest lookup table to accept
   region: ByteCount = ByteCount { bytes: 256 << 20 },  // the most memory to test in
   no_test: Bool,  // skip the test, which writes every byte of every request
   format: Format = :report,  // print a report, or a header for C
-} where align <= page, "--align is above --page"
+} where align.bytes <= page.bytes, "--align is above --page"
 
 Options is cli.Cli {
   file as "FILE",
@@ -41,8 +41,8 @@ type Format = report | c
 type Positive = Int where it >= 1, "must be at least 1"
 
 // A page of 1 GiB is the largest in common use, and leaves room to add up the slabs in an Int.
-type PowerOfTwo = Int
-  where 1 <= it <= 1 << 30 and it.is_power_of_two(), "must be a power of two, up to 2^30"
+type PowerOfTwo = ByteCount
+  where it.bytes <= 1 << 30 and it.bytes.is_power_of_two(), "must be a power of two, up to 1G"
 
 // Why a run ended early.
 data Stop { exit_code: u8, message: Text }
@@ -77,9 +77,9 @@ fn without_large(requests: Histogram, options: Options) -> Histogram {
 
 fn make_design(requests: Histogram, options: Options) -> Design {
   constraints = Constraints {
-    alignment: options.align,
+    alignment: options.align.bytes,
     budget: options.classes,
-    page_size: options.page,
+    page_size: options.page.bytes,
     max_pages: options.max_pages,
     max_table_bytes: options.max_table.bytes,
   }

@@ -105,3 +105,10 @@ test "requests above --max-size are left out, and counted" with scenarios {
     expect run_command("in --max-size 7") == refused("every request is above --max-size")
   })
 }
+
+test "every option in bytes takes a unit" with scenarios {
+  with_tool(() => {
+    expect run_command("in --align 1K --page 2M --max-size 1G --max-table 1K --region 2M").stdout
+      .starts_with("1 class, aligned to 1024, on pages of 2097152\n")
+  })
+}
