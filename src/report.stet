@@ -28,7 +28,7 @@ fn classes(plan: Design) -> Text {
   }
 
   limits = plan.constraints
-  "{plan.classes.size.with_noun("class", "classes")}, aligned to {limits.alignment}, on pages of {limits.page_size}\n"
+  "{counted(plan.classes.size, "class", "classes")}, aligned to {limits.alignment}, on pages of {limits.page_size}\n"
     + unicode.format_table(rows, [Align.right; 7])
 }
 
@@ -46,7 +46,7 @@ fn totals(predicted: Totals, tested: Trial?) -> Text {
 
 fn verdict(tested: Trial?) -> Text {
   done = tested else return "not tested"
-  "measured in a region of {done.region_bytes} bytes, in {done.rounds.with_noun("round", "rounds")}"
+  "measured in a region of {done.region_bytes} bytes, in {counted(done.rounds, "round", "rounds")}"
 }
 
 fn amounts(bytes: Totals) -> [Int; 4] {
@@ -64,4 +64,9 @@ fn lookup_table(table: Lookup) -> Text {
   for line in runs.chunks(12) { text.add("  {line.join(" ")}\n") }
 
   text
+}
+
+// The report's numbers have no commas, so that a script can read them.
+fn counted(count: Int, one: Str, many: Str) -> Text {
+  "{count} {if count == 1 { one } else { many }}"
 }

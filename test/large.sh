@@ -1,0 +1,29 @@
+#!/bin/sh
+# Runs large histograms through the built program, and works out the waste again from its report.
+set -eu
+
+# Prints what the classes in the report lose on a histogram that's in order of size.
+waste_of() {
+  awk '
+    NR == FNR { if (NF == 7 && $1 ~ /^[0-9]+$/) classes[$1] = $2; next }
+    { while (classes[at + 0] < $1) if (!(++at in classes)) exit 1; waste += $2 * (classes[at + 0] - $1) }
+    END { printf "%.0f\n", waste }
+  ' "$1" "$2"
+}
+
+expect_line() {
+  grep -qE -- "$1" report || { echo "expected '$1' in: $(head -n 80 report)"; exit 1; }
+}
+
+# About 800 MB of live requests, which takes the default region several rounds.
+awk 'BEGIN { for (size = 1; size <= 32768; size++) print size, 1 + int(20000000 / (size * size)) }' > heap
+"$PROGRAM" heap --classes 64 > report
+waste=$(waste_of report heap)
+expect_line "^lost to rounding +$waste +$waste "
+expect_line 'in [2-9] rounds$'
+
+# A million sizes, and a budget for which a table with a row for each class would be far too slow.
+awk 'BEGIN { for (size = 1; size <= 1000000; size++) print size, 1 + size * 7919 % 1000 }' > wide
+"$PROGRAM" wide --classes 10000 --max-table 128K --no-test > report
+expect_line '^10000 classes'
+expect_line "^lost to rounding +$(waste_of report wide) +- "
