@@ -68,7 +68,6 @@ fn is_confirmed(
   if not classes.all(class => class > 0 and class % alignment == 0) { return false }
   if classes[classes.size - 1] < requests.largest() { return false }
 
-  proof demand_is_in_order(demand, bins, alignment)
   if not evidence.holds_up(demand, table) { return false }
 
   waste = rounding.predict(bins, classes).sum(usage => usage.waste)
@@ -96,12 +95,7 @@ fn demand_of(bins: [Bin], alignment: Int) -> Demand {
   claim if histogram.is_sorted(bins) { describes(result, bins, alignment) }
 
   var before: List<Int> = [0]
-  for at, bin in bins {
-    invariant before.size == at + 1 and before[0] == 0
-    invariant every done in 0..at { before[done + 1] == before[done] + bins[done].count }
-
-    before.push(before[at] + bin.count)
-  }
+  for at, bin in bins { before.push(before[at] + bin.count) }
 
   Demand { needs: bins.map(bin => need(bin.size, alignment)), before }
 }

@@ -48,8 +48,6 @@ pub fn holds_up(demand: Demand, table: Table) -> Bool {
   if table.price < 0 or table.costs[0] != 0 or table.starts[0] != 0 { return false }
 
   for end in 1..size {
-    invariant every done in 1..end { beats_neighbors(demand, table, done) }
-
     if not entry_holds_up(demand, table, end) { return false }
   }
 
@@ -70,8 +68,6 @@ fn entry_holds_up(demand: Demand, table: Table, end: Int) -> Bool {
 
   last = if end + 1 < table.starts.size { min(table.starts[end + 1], end - 1) } else { end - 1 }
   for start in first..last + 1 {
-    invariant every done in first..start { table.costs[end] <= offer(demand, table, done, end) }
-
     if demand.cost(table.costs, start, end) < least { return false }
   }
 

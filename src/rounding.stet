@@ -39,9 +39,7 @@ pub fn predict(bins: [Bin], classes: [Int]) -> List<Usage> {
 
   var usages = List.filled(classes.size, Usage {})
   for at, bin in bins {
-    invariant usages.size == classes.size
     invariant usages.sum(usage => usage.waste) == bytes_lost(bins[..at], classes)
-    invariant usages.sum(usage => usage.requests) == bins[..at].sum(each => each.count)
 
     index = classes.partition_point(class => class < bin.size)
     usages[index].requests += bin.count

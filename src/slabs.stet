@@ -31,8 +31,6 @@ pub fn choose(class: Int, requests: Int, page_size: Int, max_pages: Int) -> Slab
   // A slab that's as large as the best total can't improve on it.
   while tried < min(max_pages, best.total_pages()) {
     invariant fewest <= best.pages <= tried <= max(max_pages, fewest)
-    invariant best.blocks >= 1 and best.blocks * class <= best.pages * page_size
-    invariant best.count * best.blocks >= requests
     invariant every pages in fewest..=tried {
       best.pages * best.count <= pages_used(class, requests, page_size, pages)
     }

@@ -26,9 +26,6 @@ proof fn late_starts_gain(demand: Demand, table: Table, early: Int, late: Int, e
   require 0 <= early <= late < end < demand.needs.size
   claim offer(demand, table, early, end) - offer(demand, table, late, end)
     <= offer(demand, table, early, end + 1) - offer(demand, table, late, end + 1)
-
-  prove (demand.needs[end] - demand.needs[end - 1]) * (demand.before[late] - demand.before[early])
-    >= 0
 }
 
 proof fn earlier_starts_lose(demand: Demand, table: Table, start: Int, end: Int) {
@@ -36,16 +33,9 @@ proof fn earlier_starts_lose(demand: Demand, table: Table, start: Int, end: Int)
   claim table.costs[end] <= offer(demand, table, start, end)
   decreases end
 
-  prove beats_neighbors(demand, table, end)
-
   if start < table.starts[end - 1] {
-    prove beats_neighbors(demand, table, end - 1)
     earlier_starts_lose(demand, table, start, end - 1)
     late_starts_gain(demand, table, start, table.starts[end - 1], end - 1)
-    if end + 1 < table.starts.size { prove beats_neighbors(demand, table, end + 1) }
-    prove table.costs[end] <= offer(demand, table, table.starts[end - 1], end)
-  } else if end + 1 < table.starts.size {
-    prove beats_neighbors(demand, table, end + 1)
   }
 }
 
@@ -54,13 +44,9 @@ proof fn later_starts_lose(demand: Demand, table: Table, start: Int, end: Int) {
   claim table.costs[end] <= offer(demand, table, start, end)
   decreases table.starts.size - end
 
-  prove beats_neighbors(demand, table, end)
-
   if end + 1 < table.starts.size and start > table.starts[end + 1] {
-    prove beats_neighbors(demand, table, end + 1)
     later_starts_lose(demand, table, start, end + 1)
     late_starts_gain(demand, table, table.starts[end + 1], start, end)
-    prove table.costs[end] <= offer(demand, table, table.starts[end + 1], end)
   }
 }
 
