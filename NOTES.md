@@ -15,3 +15,20 @@
 4. The waste that's predicted is exactly the waste that's measured in the region.
 5. No two live blocks share a byte, and each is aligned and inside its slab.
 6. No line of my histogram is misread or silently dropped.
+
+## Other rules
+- A request for 0 bytes gets the smallest class, and all of that block counts as waste.
+- A line with a count of 0 asks for nothing, so no class has to hold its size.
+- A histogram with no requests is refused.
+- Fewer classes than the budget are used only when another wouldn't save a byte.
+- If several slab sizes take equally few pages, the smallest is chosen.
+- A slab has no header in its pages. A class that's larger than `--max-pages` allows gets the fewest
+  pages that hold one block.
+- The alignment is at most the page size, which is a power of two of at most 1 GiB.
+- So that sums fit in 64 bits, a histogram is refused if a number in it, its total count, or its
+  largest class times that count is above 2^60.
+- A table entry takes one byte for up to 256 classes, two for up to 65,536, and otherwise four.
+- The number of requests that `--max-size` left out goes to standard error, if there were any.
+- The test is refused if one slab is larger than `--region`.
+- A run that's refused, or whose test fails, prints nothing on standard output.
+- K, M and G in options are powers of 1,024.

@@ -1,2 +1,74 @@
 # sizeclass
-Designs an allocator's size classes from a histogram of its live requests.
+Designs an allocator's size classes from a histogram of its live requests. It finds the classes that
+lose the fewest bytes to rounding, picks a slab size for each, tests the design in real memory, and
+prints a table that finds a request's class in one read.
+
+    stet release -o out/sizeclass
+    out/sizeclass examples/heap.txt --align 8 --classes 6
+
+```
+6 classes, aligned to 8, on pages of 4096
+class  size  requests  rounding  pages/slab  blocks/slab  slabs
+    0    24     14300     83200           2          341     42
+    1    48     10900     26400           4          341     32
+    2   136      5150    155600           1           30    172
+    3   264      1030     39040           2           31     34
+    4  1032       425    168960          10           39     11
+    5  3000        60         0          11           15      4
+
+bytes             predicted  measured    share
+requested           1984120   1984120   79.93%
+lost to rounding     473200    473200   19.06%
+unused in slabs       24856     24856    1.00%
+all slabs           2482176   2482176  100.00%
+measured in a region of 2482176 bytes, in 1 round
+
+lookup table of 376 bytes: class = table[(size + 7) >> 3]
+  0*4 1*3 2*11 3*16 4*96 5*246
+```
+
+`0*4` stands for four entries that are all 0. To get the whole table, ready to compile:
+
+    out/sizeclass examples/heap.txt --format c > tmp/size_classes.h
+
+Each line of the file, or of standard input, is `SIZE COUNT`, or just `SIZE` for one request. Sizes
+may repeat and come in any order, and `#` begins a comment.
+
+| Option | Default | |
+|-|-|-|
+| `-a`, `--align` | 16 | Every class is a multiple of this power of two |
+| `-n`, `--classes` | 32 | The most classes to use |
+| `--max-size` | | Leaves out larger requests, for a page allocator to serve |
+| `--page` | 4K | The size of a page |
+| `--max-pages` | 16 | The most pages in a slab, unless one block needs more |
+| `--max-table` | 64K | The largest lookup table to accept |
+| `--region` | 256M | The most memory to test in. A larger heap is tested in rounds |
+| `--no-test` | | Skips the test, which writes every byte of every request |
+| `--format` | `report` | Or `c`, for a header |
+
+It exits with 1 if the test disagrees with the design, with 2 if it refuses the input or the options,
+and with 3 if output was lost.
+
+Designing for a million different sizes takes about a second, whatever the budget. The test takes
+about a second for each 2 GB or 100 million requests.
+
+## How far you can rely on it
+**Proved,** for any design that the program returns:
+- The lookup gives the smallest class that holds the request.
+- The predicted waste is the sum of what each request loses in that class.
+- Each class's slabs hold the requests that it's given, and no other slab size up to `--max-pages`
+  holds them in fewer pages.
+
+**Checked on every run:**
+- The classes are aligned, are within the budget and hold every request, and no other such choice
+  loses fewer bytes. The search isn't proved. It hands over its table as evidence, and the program
+  panics unless a check accepts that. The check is proved to accept only a best choice.
+- Unless you pass `--no-test`, every block is aligned, and the bytes that are requested, lost to
+  rounding and unused, as counted in the region's memory, are exactly those predicted.
+
+**Only tested:**
+- That the search always passes its check. It's compared with trying every subset, and with the
+  textbook table.
+- Reading the histogram, `--max-size`, counting each class's requests, and which inputs are refused.
+- The test's own allocator: that its blocks are apart and inside their slabs.
+- The printed report and header. The header is compiled, and its lookup is tried on every size.
