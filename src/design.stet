@@ -1,6 +1,6 @@
 // Puts a whole design together.
 import ./classes
-import ./histogram { Histogram }
+import ./histogram { Bin, Histogram }
 import ./lookup { Lookup }
 import ./rounding { Usage }
 import ./slabs { Slabs }
@@ -32,6 +32,14 @@ pub fn Totals.add(edit self, more: Totals) {
   @unused += more.unused
 }
 
+// Whether a class's row has that class's own requests and rounding, and the best slabs for them.
+pub spec fn is_right_row(class: Class, sizes: [Int], bins: [Bin], limits: Constraints) -> Bool {
+  rounding.is_usage_of(class.usage, class.size, bins, sizes)
+    and slabs.is_best(
+      class.slabs, class.size, class.usage.requests, limits.page_size, limits.max_pages,
+    )
+}
+
 pub fn Design.new(requests: Histogram, constraints: Constraints) -> Design {
   claim if succeeds {
     classes.is_best(result.sizes(), requests.bins, constraints.alignment, constraints.budget)
@@ -45,6 +53,17 @@ pub fn Design.new(requests: Histogram, constraints: Constraints) -> Design {
     result.lookup.classes == result.sizes() and rounding.ascends(result.sizes())
   }
 
+  claim if succeeds {
+    every class in result.classes {
+      is_right_row(class, result.sizes(), requests.bins, constraints)
+    }
+  }
+
+  claim if succeeds {
+    result.constraints == constraints
+      and result.requested == requests.bins.sum(bin => bin.count * bin.size)
+  }
+
   sizes = classes.choose(requests, constraints.alignment, constraints.budget)
   table = Lookup.new(sizes, constraints.max_table_bytes)
   usages = rounding.predict(requests.bins, sizes)
@@ -52,6 +71,7 @@ pub fn Design.new(requests: Histogram, constraints: Constraints) -> Design {
   for at, size in sizes {
     invariant chosen.map(class => class.size) == sizes[..at]
     invariant chosen.sum(class => class.usage.waste) == usages[..at].sum(usage => usage.waste)
+    invariant every class in chosen { is_right_row(class, sizes, requests.bins, constraints) }
 
     usage = usages[at]
     slab_plan = slabs.choose(size, usage.requests, constraints.page_size, constraints.max_pages)

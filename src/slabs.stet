@@ -12,18 +12,34 @@ pub spec fn pages_used(class: Int, requests: Int, page_size: Int, pages: Int) ->
   pages * requests.ceil_div(pages * page_size / class)
 }
 
-// Takes the slab size that holds the requests in the fewest pages, and the smallest if several do.
-// That counts both the tail of each slab and the spare blocks of the last.
+// Whether a slab has all the blocks that fit in it, and there are just enough slabs.
+pub spec fn holds(slabs: Slabs, class: Int, requests: Int, page_size: Int) -> Bool {
+  slabs.blocks >= 1
+    and slabs.blocks * class <= slabs.pages * page_size < (slabs.blocks + 1) * class
+    and (slabs.count - 1) * slabs.blocks < requests <= slabs.count * slabs.blocks
+}
+
+// Whether the slabs are of an allowed size that holds the requests in the fewest pages, and of the
+// smallest if several do. That counts both the tail of each slab and the spare blocks of the last.
+pub spec fn is_best(
+  slabs: Slabs,
+  class: Int,
+  requests: Int,
+  page_size: Int,
+  max_pages: Int,
+) -> Bool {
+  total = slabs.pages * slabs.count
+  holds(slabs, class, requests, page_size)
+    and (slabs.pages <= max_pages or (slabs.pages - 1) * page_size < class)
+    and every pages in 1..=max_pages {
+      rival = pages_used(class, requests, page_size, pages)
+      if pages * page_size >= class { total < rival or (total == rival and slabs.pages <= pages) }
+    }
+}
+
 pub fn choose(class: Int, requests: Int, page_size: Int, max_pages: Int) -> Slabs {
   require class >= 1, requests >= 1, page_size >= 1
-  claim result.blocks >= 1 and result.blocks * class <= result.pages * page_size
-  claim result.count * result.blocks >= requests
-  claim result.pages <= max(max_pages, class.ceil_div(page_size))
-  claim every pages in 1..=max_pages {
-    if pages * page_size >= class {
-      result.total_pages() <= pages_used(class, requests, page_size, pages)
-    }
-  }
+  claim is_best(result, class, requests, page_size, max_pages)
 
   fewest = class.ceil_div(page_size)
   var best = carve(class, requests, page_size, fewest), tried = fewest
@@ -34,6 +50,12 @@ pub fn choose(class: Int, requests: Int, page_size: Int, max_pages: Int) -> Slab
     invariant every pages in fewest..=tried {
       best.pages * best.count <= pages_used(class, requests, page_size, pages)
     }
+
+    invariant every pages in fewest..best.pages {
+      best.pages * best.count < pages_used(class, requests, page_size, pages)
+    }
+
+    invariant holds(best, class, requests, page_size)
 
     tried += 1
     slabs = carve(class, requests, page_size, tried)
