@@ -106,7 +106,45 @@ fn test_design(plan: Design, requests: Histogram, options: Options) -> Trial {
   }
 }
 
+spec fn is_asked_for(limits: Constraints, options: Options) -> Bool {
+  limits.alignment == options.align.bytes
+    and limits.budget == options.classes
+    and limits.page_size == options.page.bytes
+    and limits.max_pages == options.max_pages
+    and limits.max_table_bytes == options.max_table.bytes
+}
+
+// Whether this run made the design, and has seen it pass its test or was told to skip that.
+spec fn is_fit_to_print(plan: Design, options: Options) -> Bool {
+  Design.new returned plan and (options.no_test or trial.run(plan: plan) returned _)
+}
+
 fn run(options: Options) {
+  // The design is made for the user's requests and options, and is tested on those requests.
+  claim before without_large(requests, _) { read_histogram returned requests }
+  claim before Design.new(requests, limits) {
+    without_large returned requests and is_asked_for(limits, options)
+  }
+
+  claim before trial.run(_, requests, _) { without_large returned requests }
+
+  // Whatever the format, an untested design goes out only with --no-test.
+  claim before io.with_stdout(_) { options.no_test or trial.run returned _ }
+  claim before c_header.of(plan) { is_fit_to_print(plan, options) }
+  claim before report.of(plan, _) { is_fit_to_print(plan, options) }
+
+  // The report's measured column comes from the test.
+  claim before report.of(_, tested) {
+    if tested is some(done) { trial.run returned done } else { options.no_test }
+  }
+
+  claim if succeeds {
+    match options.format {
+      :report => any report.of(_, _) returned text { io.printed() == text.bytes }
+      :c => any c_header.of(_) returned text { io.printed() == text.bytes }
+    }
+  }
+
   requests = without_large(read_histogram(options), options)
   plan = make_design(requests, options)
   tested: Trial? = if options.no_test { none } else { test_design(plan, requests, options) }
@@ -121,6 +159,15 @@ fn run(options: Options) {
 }
 
 fn main() -> u8 {
+  claim before run(options) { cli.read<Options>(_, _, _, _, _) returned options }
+  claim if trial.run failed trial.Discrepancy(_) { result == 1 }
+  claim if run returned _ { result == 0 }
+
+  // A run that ends early says so, and prints nothing unless it was the printing that failed.
+  claim if run failed _ { result != 0 and (result == 3 or io.with_stdout never called) }
+  claim never uses Stdout except [io.with_stdout, cli.read, cli.report]
+  claim never uses io.with_stdout except [run]
+
   options = cli.read<Options>("sizeclass") catch e { return cli.report(e) }
   run(options) catch stop {
     return io.report(stop.exit_code, "sizeclass: {system.unquoted_line(stop.message)}")

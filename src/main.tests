@@ -1,5 +1,6 @@
 // These tests run the real main on a simulated machine.
 import server/scenarios { CommandResult, run_command }
+import ./samples { design_for, histogram_of }
 
 const sample = "# size count\n8 100\n24 50\n30 40\n100 10\n1000\n"
 
@@ -82,6 +83,26 @@ test "the region's size can be limited, and the test can be skipped" with scenar
     expect untested.contains("lost to rounding   1000000000000000         -    6.25%\n")
     expect untested.contains("not tested\n")
   })
+}
+
+test "a header is tested too, unless the test is skipped" with scenarios {
+  with_tool(() => {
+    expect run_command("in --format c --region 1K")
+      == refused("a slab of 4096 bytes doesn't fit in the region: raise --region")
+    expect run_command("in --format c --region 1K --no-test") == run_command("in --format c")
+  })
+}
+
+// No input makes the test fail, so this spoils a design by hand.
+test "a design that fails its test stops the run with 1" {
+  requests = histogram_of([(30, 5)])
+  var plan = design_for(requests, alignment: 16, budget: 1)
+  plan.classes[0].usage.waste += 1
+  expect test_design(plan, requests, Options {
+    file: none,
+    max_size: none,
+    no_test: false,
+  }) fails Stop { exit_code: 1, .. }
 }
 
 test "the C header has the classes, their slabs and the table" with scenarios {

@@ -25,5 +25,11 @@ expect_text out '2 classes'
 expect_exit 2 "$PROGRAM" missing
 expect_text err 'no such file or folder'
 
+# Output that's lost, here to a full disk, isn't a success.
+if [ -w /dev/full ]; then
+  expect_exit 3 sh -c '"$PROGRAM" in --format c > /dev/full'
+  expect_text err 'the output is incomplete'
+fi
+
 expect_exit 0 "$PROGRAM" --help
 expect_text out usage
