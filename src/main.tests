@@ -1,5 +1,7 @@
 // These tests run the real main on a simulated machine.
+import random
 import server/scenarios { CommandResult, run_command }
+import ./plain
 import ./samples { design_for, histogram_of }
 
 const sample = "# size count\n8 100\n24 50\n30 40\n100 10\n1000\n"
@@ -105,13 +107,114 @@ test "a design that fails its test stops the run with 1" {
   }) fails Stop { exit_code: 1, .. }
 }
 
-test "the C header has the classes, their slabs and the table" with scenarios {
+test "a C header, worked by hand" with scenarios {
+  expected = """
+    /* Written by sizeclass. Rounding loses 32 bytes, on top of 208 requested. */
+    #ifndef SIZE_CLASSES_H
+    #define SIZE_CLASSES_H
+
+    #include <stdint.h>
+
+    #define SIZE_CLASS_COUNT 2
+    #define SIZE_CLASS_MAX 48
+    #define SIZE_CLASS_ALIGNMENT 16
+    #define SIZE_CLASS_PAGE 64
+
+    static const uint64_t size_class_bytes[2] = \{
+      16, 48,
+    };
+
+    static const uint64_t size_class_pages[2] = \{
+      1, 3,
+    };
+
+    static const uint8_t size_class_table[4] = \{
+      0, 0, 1, 1,
+    };
+
+    /* Returns the smallest class that holds size, which must be at most SIZE_CLASS_MAX. */
+    static inline unsigned size_class_of(uint64_t size) \{
+      return size_class_table[(size + 15) >> 4];
+    }
+
+    #endif
+
+    """
   with_tool(() => {
-    header = run_command("--format c --page 64", input: "16 4\n40 4\n").stdout
-    expect header.contains("uint64_t size_class_bytes[2] = \{\n  16, 48,\n};")
-    expect header.contains("uint64_t size_class_pages[2] = \{\n  1, 3,\n};")
-    expect header.contains("uint8_t size_class_table[4] = \{\n  0, 0, 1, 1,\n};")
-    expect header.contains("return size_class_table[(size + 15) >> 4];")
+    expect run_command("--format c --page 64", input: "16 3\n40 4\n")
+      == CommandResult { stdout: expected }
+  })
+}
+
+// The whole numbers on each line of the text that has any.
+fn numbers_in(text: Str) -> List<List<Int>> {
+  text.lines()
+    .map(line => line.replace(",", "").words().filter_map(word => word.to_int()))
+    .filter(numbers => not numbers.is_empty())
+}
+
+fn part_of(text: Str, after: Str, before: Str) -> Text {
+  (text.cut_text(after).1 else panic("there's no {after}")).cut_text(before).0
+}
+
+// Expands the report's `3*2 4` to 3, 3, 4.
+fn expand_runs(runs: Str) -> List<Int> {
+  var entries = List<Int>()
+  for run in runs.words() {
+    (entry, times) = run.cut('*')
+    entries.grow_by((times else "1").to_int() else 0, entry.to_int() else -1)
+  }
+
+  entries
+}
+
+// Several choices of classes can tie, so the model takes those from the report. classes.tests
+// checks that they're the best.
+test "every number that's printed agrees with a plain model" (seed: u32) with scenarios {
+  var rng = random.new(seed), requests = List<Int>(), input = ""
+  for _ in 0..=rng.below(40) {
+    (size, count) = (rng.below(400), 1 + rng.below(20))
+    requests.grow_by(count, size)
+    input.add("{size} {count}\n")
+  }
+
+  (alignment, budget) = (1 << rng.below(6), 1 + rng.below(24))
+  (page, max_pages) = (32 << rng.below(4), 1 + rng.below(20))
+  options = "-a {alignment} -n {budget} --page {page} --max-pages {max_pages}"
+  with_tool(() => {
+    printed = run_command(options, input: input).stdout
+    rows = numbers_in(part_of(printed, "slabs\n", "\n\n"))
+    sizes = rows.map(row => row[1])
+    model = plain.design(requests, sizes, page, max_pages)
+    expect rows == model.rows and sizes.all(size => size % alignment == 0)
+    expect sizes.size
+      == min(budget, Set.of(requests.map(size => max(size, 1).round_up(alignment))).size)
+    expect numbers_in(part_of(printed, "share\n", "measured"))
+      == model.totals.map(bytes => List.filled(2, bytes))
+
+    formula = "table[(size + {(1 << model.shift) - 1}) >> {model.shift}]"
+    expect expand_runs(part_of(printed, "{model.table.size} bytes: class = {formula}", "\n\n"))
+      == model.table
+
+    header = run_command("{options} --format c", input: input).stdout
+    expect numbers_in(part_of(header, "/*", "static")) == [
+      [model.totals[1], model.totals[0]],
+      [sizes.size],
+      [sizes[sizes.size - 1]],
+      [alignment],
+      [page],
+    ]
+
+    for (name, numbers) in [
+      ("bytes", sizes),
+      ("pages", model.rows.map(row => row[4])),
+      ("table", model.table),
+    ] {
+      expect numbers_in(part_of(header, "size_class_{name}[{numbers.size}] =", "};")).join([])
+        == numbers
+    }
+
+    expect header.contains("return size_class_{formula};")
   })
 }
 

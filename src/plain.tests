@@ -1,0 +1,54 @@
+// A slow model of what the command prints. It takes one request at a time, and shares no code with
+// the program.
+
+pub data PlainDesign {
+  rows: List<List<Int>>,  // As in the report, one for each class.
+  totals: List<Int>,      // Requested, lost to rounding, unused in slabs, and all slabs.
+  shift: Int,
+  table: List<Int>,
+}
+
+// `requests` has the size of each request, and `classes` ascends.
+pub fn design(requests: [Int], classes: [Int], page: Int, max_pages: Int) -> PlainDesign {
+  var rows = List<List<Int>>(), lost = 0, carved = 0
+  for index, class in classes {
+    served = requests.filter(size => class_of(classes, size) == index)
+    waste = served.sum(size => class - size)
+    (total, pages) = best_slabs(class, served.size, page, max_pages)
+    rows.push([index, class, served.size, waste, pages, pages * page / class, total / pages])
+    lost += waste
+    carved += total * page
+  }
+
+  var shift = 0
+  while classes.all(class => class % (2 << shift) == 0) { shift += 1 }
+
+  var table = List<Int>()
+  for size in 0..=classes[classes.size - 1] by 1 << shift { table.push(class_of(classes, size)) }
+
+  requested = requests.sum()
+  PlainDesign { rows, totals: [requested, lost, carved - requested - lost, carved], shift, table }
+}
+
+fn class_of(classes: [Int], size: Int) -> Int {
+  classes.find_where(class => class >= size) else panic("no class holds {size}")
+}
+
+// Lays the blocks out in slabs of each size. Returns the fewest pages in all, and those in a slab.
+fn best_slabs(class: Int, blocks: Int, page: Int, max_pages: Int) -> (Int, Int) {
+  var choices = List<(Int, Int)>(), pages = 0
+  while pages < max_pages or choices.is_empty() {
+    pages += 1
+    if pages * page < class { continue }
+
+    var total = 0, room = 0
+    for _ in 0..blocks {
+      if room < class { (total, room) = (total + pages, pages * page) }
+      room -= class
+    }
+
+    choices.push((total, pages))
+  }
+
+  choices.min() else panic("the loop found a choice")
+}
