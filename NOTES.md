@@ -19,6 +19,7 @@
 ## Other rules
 - A request for 0 bytes gets the smallest class, and all of that block counts as waste.
 - A line with a count of 0 asks for nothing, so no class has to hold its size.
+- Lines end with LF or CR LF. One with a CR in the middle is refused, even if that's in a comment.
 - A histogram with no requests is refused.
 - Fewer classes than the budget are used only when another wouldn't save a byte.
 - If several slab sizes take equally few pages, the smallest is chosen.

@@ -18,12 +18,13 @@ pub spec fn is_sorted(bins: [Bin]) -> Bool {
   }
 }
 
-pub type BadLine = malformed | too_large | too_many_requests
+pub type BadLine = malformed | stray_return | too_large | too_many_requests
 
 BadLine is Shown {
   fn text(self) -> LogLine {
     match self {
       :malformed => "expected SIZE or SIZE COUNT, in decimal digits"
+      :stray_return => "a carriage return is inside it: end lines with LF or CR LF"
       :too_large => "a number is above 2^60"
       :too_many_requests => "the counts add up to more than 2^60"
     }
@@ -63,6 +64,9 @@ pub fn Histogram.up_to(self, max_size: Int) -> Histogram? {
 
 // Reads `SIZE COUNT`, or `SIZE` for one request. Returns none for a blank line or a # comment.
 pub fn parse_line(line: [u8]) -> Bin? {
+  // If lines end with CR alone, they all arrive as one, and a comment would hide those after it.
+  if line.trim().has('\r') { fail BadLine.stray_return }
+
   var words = line.cut('#').0.words()
   size = parse_amount(try words.next())
   count = if words.next() is some(word) { parse_amount(word) } else { 1 }

@@ -11,6 +11,11 @@ test "anything else is refused" {
   expect parse_line(each("1152921504606846977", "8 99999999999999999999")) fails :too_large
 }
 
+test "lines that end with CR alone aren't taken for one line" {
+  expect parse_line(each("8\r16\r", "8 100 # a\r24 50", "# sizes\r8 100")) fails :stray_return
+  expect parse_line(each("8 100\r", "\r8 100", "8 100 # a\r\r")) == Bin { size: 8, count: 100 }
+}
+
 test "the counts can't overflow" {
   var builder = Builder.new()
   builder.add(Bin { size: 1, count: max_amount })

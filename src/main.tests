@@ -28,6 +28,8 @@ test "input that can't be used is refused" with scenarios {
     expect run_command("x") == refused("\"x\": no such file or folder")
     expect run_command("", input: "8 1\n\n8 x\n")
       == refused("line 3: expected SIZE or SIZE COUNT, in decimal digits")
+    expect run_command("", input: "8 100 # a\r24 50\r4000 1\r")
+      == refused("line 1: a carriage return is inside it: end lines with LF or CR LF")
     expect run_command("", input: "# nothing\n8 0\n")
       == refused("there are no requests to design for")
   })
