@@ -11,6 +11,12 @@ pub data Bin { size: Amount, count: Amount }
 pub type Histogram { pub readonly bins: List<Bin>, pub readonly requests: Amount }
   where bins.size > 0
   claim is_sorted(@bins)
+  claim @requests == @bins.sum(bin => bin.count)
+  claim every bin in @bins { bin.count >= 1 }
+
+pub spec fn Histogram.requests_for(self, size: Int) -> Int {
+  @bins.sum(bin => if bin.size == size { bin.count } else { 0 })
+}
 
 pub spec fn is_sorted(bins: [Bin]) -> Bool {
   every j in 0..bins.size {
@@ -33,10 +39,38 @@ BadLine is Shown {
 
 // Collects requests in any order, and adds up those of the same size.
 pub type Builder { counts: Map<Amount, Amount> = Map(), requests: Amount = 0 }
+  claim @requests == @counts.values().sum()
+  claim every _, count in @counts { count >= 1 }
 
-pub fn Builder.new() -> Builder { Builder {} }
+pub spec fn Builder.requests_for(self, size: Amount) -> Int { @counts.get(size) else 0 }
+
+pub fn Builder.new() -> Builder {
+  claim every size: Amount { result.requests_for(size) == 0 }
+
+  Builder {}
+}
+
+// A line is either refused, or adds just the requests that it spells.
+pub fn Builder.add_line(edit self, line: [u8]) {
+  claim if succeeds { is_readable(line) }
+  claim if succeeds {
+    every size: Amount {
+      @requests_for(size) == (old self).requests_for(size) + asks_for(line, size)
+    }
+  }
+
+  if parse_line(line) is some(bin) { @add(bin) }
+}
 
 pub fn Builder.add(edit self, bin: Bin) {
+  claim fails == (old @requests + bin.count > 1 << 60)
+  claim if succeeds {
+    every size: Amount {
+      @requests_for(size)
+        == (old self).requests_for(size) + if size == bin.size { bin.count } else { 0 }
+    }
+  }
+
   if bin.count == 0 { return }
 
   @requests = Amount.of(@requests + bin.count) else fail BadLine.too_many_requests
@@ -45,6 +79,11 @@ pub fn Builder.add(edit self, bin: Bin) {
 
 // Returns none if there are no requests.
 pub fn Builder.finish(self) -> Histogram? {
+  claim (result is none) == (@requests == 0)
+  claim if result is some(all) {
+    every size: Amount { all.requests_for(size) == @requests_for(size) }
+  }
+
   if @counts.is_empty() { return none }
 
   var bins = @counts.map((size, count) => Bin { size, count })
@@ -56,14 +95,46 @@ pub fn Histogram.largest(self) -> Amount { @bins[@bins.size - 1].size }
 
 // The requests for at most `max_size` bytes, or none if there aren't any.
 pub fn Histogram.up_to(self, max_size: Int) -> Histogram? {
+  claim (result is none) == @bins.all(bin => bin.size > max_size)
+  claim if result is some(kept) { kept.bins == @bins.filter(bin => bin.size <= max_size) }
+
   bins = @bins.filter(bin => bin.size <= max_size)
   if bins.is_empty() { return none }
 
   Histogram { bins, requests: bins.sum(bin => bin.count) }
 }
 
+// The words before any comment.
+pub spec fn fields(line: [u8]) -> List<List<u8>> { line.cut('#').0.word_list() }
+
+pub spec fn is_amount(word: [u8]) -> Bool {
+  word.size > 0
+    and (every byte in word { '0' <= byte <= '9' })
+    and value_of_digits(word, 10) <= 1 << 60
+}
+
+pub spec fn is_readable(line: [u8]) -> Bool {
+  not line.trim().has('\r')
+    and fields(line).size <= 2
+    and every word in fields(line) { is_amount(word) }
+}
+
+// How many requests for `size` bytes a readable line stands for.
+pub spec fn asks_for(line: [u8], size: Int) -> Int {
+  words = fields(line)
+  if words.size == 0 or value_of_digits(words[0], 10) != size { return 0 }
+
+  if words.size == 1 { 1 } else { value_of_digits(words[1], 10) }
+}
+
 // Reads `SIZE COUNT`, or `SIZE` for one request. Returns none for a blank line or a # comment.
 pub fn parse_line(line: [u8]) -> Bin? {
+  claim succeeds == is_readable(line)
+  claim if succeeds { (result is none) == (fields(line).size == 0) }
+  claim if succeeds and result is some(bin) {
+    bin.size == value_of_digits(fields(line)[0], 10) and bin.count == asks_for(line, bin.size)
+  }
+
   // If lines end with CR alone, they all arrive as one, and a comment would hide those after it.
   if line.trim().has('\r') { fail BadLine.stray_return }
 
@@ -76,6 +147,9 @@ pub fn parse_line(line: [u8]) -> Bin? {
 }
 
 fn parse_amount(word: [u8]) -> Amount {
+  claim succeeds == is_amount(word)
+  claim if succeeds { result == value_of_digits(word, 10) }
+
   if not word.all(byte => byte.is_digit()) { fail BadLine.malformed }
 
   number = word.parse_digits(10) else fail BadLine.too_large

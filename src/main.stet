@@ -50,10 +50,13 @@ data Stop { exit_code: u8, message: Text }
 fn refusal(message: Str) -> Stop { Stop { exit_code: 2, message } }
 
 fn read_histogram(options: Options) -> Histogram {
+  // No line that's refused is skipped.
+  claim if succeeds { histogram.Builder.add_line never failed }
+
   var builder = histogram.Builder.new(), line_number = 0
   io.reader_or_stdin(options.file?.path()).each_line(line => {
     line_number += 1
-    if histogram.parse_line(line) is some(bin) { builder.add(bin) }
+    builder.add_line(line)
   }) catch e {
     match e {
       BadLine(problem) => fail refusal("line {line_number}: {problem}")
@@ -65,6 +68,11 @@ fn read_histogram(options: Options) -> Histogram {
 }
 
 fn without_large(requests: Histogram, options: Options) -> Histogram {
+  claim if succeeds {
+    result.bins
+      == requests.bins.filter(bin => options.max_size is not some(limit) or bin.size <= limit.bytes)
+  }
+
   limit = options.max_size else return requests
   kept = requests.up_to(limit.bytes) else fail refusal("every request is above --max-size")
   left_out = requests.requests - kept.requests
