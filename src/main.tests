@@ -1,6 +1,6 @@
 // These tests run the real main on a simulated machine.
 import random
-import server/scenarios { CommandResult, run_command }
+import server/scenarios { CommandResult, run_command, write_file }
 import ./plain
 import ./samples { design_for, histogram_of }
 
@@ -32,6 +32,67 @@ test "input that can't be used is refused" with scenarios {
       == refused("line 1: a carriage return is inside it: end lines with LF or CR LF")
     expect run_command("", input: "# nothing\n8 0\n")
       == refused("there are no requests to design for")
+  })
+}
+
+// Returns one line, in any of the ways that it may be written, and adds what it asks for to
+// `counts`.
+fn random_line(edit rng: random.Rng, edit counts: List<Int>) -> Text {
+  gap = ["", " ", "\t", " \t  "][rng.below(4)]
+  comment = ["", "", "#", "# 7 7", "#é # 9"][rng.below(5)]
+  (size, count) = (1 + rng.below(counts.size - 1), rng.below(3) * rng.below(1 << 30))
+  (words, asked) = match rng.below(4) {
+    0 => ("", 0)
+    1 => ("{size}", 1)
+    2 => ("{size} {gap}{count}", count)
+    else => ("00{size}\t0{count}", count)
+  }
+
+  counts[size] += asked
+  "{gap}{words}{gap}{comment}{if rng.below(2) == 0 { "" } else { "\r" }}"
+}
+
+// The longer files take several reads. With a class for each size, the report lists the histogram.
+test "every line of a file is counted once, or is refused by its number" (seed: u32)
+    with scenarios {
+  var rng = random.new(seed), counts = List.filled(30, 0), lines: List<Text> = ["1"]
+  counts[1] = 1
+  for _ in 0..rng.below([4, 40, 1500][seed % 3]) { lines.push(random_line(edit rng, edit counts)) }
+
+  (start, end) = (["", "\u{feff}"][rng.below(2)], ["", "\n"][rng.below(2)])
+  good = start + lines.join("\n") + end
+  bad_at = rng.below(lines.size + 1)
+  lines.insert(bad_at, ["8 1 1", "8x", "-8", "8 1e3", "0x10", "8,1", "8\u{a0}1"][rng.below(7)])
+  bad = start + lines.join("\n") + end
+  expected = List.filled_by(counts.size, size => (size, counts[size])).filter(bin => bin.1 > 0)
+  with_tool(() => {
+    write_file("good", good)
+    result = run_command("good -a 1 --no-test")
+    rows = numbers_in(part_of(result.stdout, "slabs\n", "\n\n"))
+    expect rows.map(row => (row[1], row[2])) == expected
+    expect run_command("-a 1 --no-test", input: good) == result
+    expect run_command("--no-test", input: bad)
+      == refused("line {bad_at + 1}: expected SIZE or SIZE COUNT, in decimal digits")
+  })
+}
+
+test "a line that's longer than one read is still one line" with scenarios {
+  with_tool(() => {
+    long = "8{" ".repeat(70_000)}100 #{" 7".repeat(40_000)}\n24 50"
+    expect run_command("", input: long) == run_command("", input: "8 100\n24 50\n")
+  })
+}
+
+test "numbers and sums above 2^60 are refused" with scenarios {
+  with_tool(() => {
+    most = 1 << 60
+    expect run_command("--no-test -a 1", input: "1 {most}").exit_code == 0
+    expect run_command("--no-test", input: "{most + 1}")
+      == refused("line 1: a number is above 2^60")
+    expect run_command("--no-test", input: "1 {most}\n1")
+      == refused("line 2: the counts add up to more than 2^60")
+    expect run_command("--no-test -a 2", input: "1 {most}")
+      == refused("the largest class times the number of requests is above 2^60")
   })
 }
 
