@@ -84,6 +84,11 @@ fn without_large(requests: Histogram, options: Options) -> Histogram {
 }
 
 fn make_design(requests: Histogram, options: Options) -> Design {
+  claim if succeeds { result.can_be_carved() }
+
+  // Both are powers of two, and the page is the larger.
+  prove options.page.bytes % options.align.bytes == 0
+
   constraints = Constraints {
     alignment: options.align.bytes,
     budget: options.classes,
@@ -102,6 +107,8 @@ fn make_design(requests: Histogram, options: Options) -> Design {
 }
 
 fn test_design(plan: Design, requests: Histogram, options: Options) -> Trial {
+  proved require plan.can_be_carved()
+
   trial.run(plan, requests, options.region.bytes) catch e {
     fail match e {
       trial.SlabTooLarge(slab) =>

@@ -14,6 +14,7 @@ pub type Discrepancy = misaligned(Int) | totals_differ(Totals)
 // fills. They're made in order of size, so by then every slab is either full or the last of its
 // class, and the rounds use the same slabs as one large region would.
 pub fn run(plan: Design, requests: Histogram, max_region_bytes: Int) -> Trial {
+  proved require plan.can_be_carved()
   claim if succeeds { result.measured == plan.predicted() }
 
   for class in reverse plan.classes {
