@@ -31,6 +31,8 @@ pub spec fn is_best(classes: [Int], bins: [Bin], alignment: Int, budget: Int) ->
 // Returns the classes in ascending order. There are fewer than `budget` only if more wouldn't help.
 pub fn choose(requests: Histogram, alignment: Int, budget: Int) -> List<Int> {
   require alignment >= 1, budget >= 1
+  claim fails
+    == (max(requests.largest(), 1).ceil_div(alignment) * alignment * requests.requests > 1 << 60)
   claim if succeeds {
     rounding.ascends(result) and is_best(result, requests.bins, alignment, budget)
   }

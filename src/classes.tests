@@ -82,6 +82,14 @@ test "the largest sums fit, and larger ones are refused" {
   expect choose(histogram_of([(1, 1 << 60)]), 2, 2) fails TooManyBytes {}
 }
 
+test "the check turns down worse classes, even with a table that's made to match them" {
+  requests = histogram_of([(8, 100), (24, 50), (30, 40), (100, 10)])
+  demand = demand_of(requests.bins, 8)
+  var forged = Proposal { ..search.propose(demand, 3), classes: [8, 24, 104] }
+  forged.table.costs[4] += 40 * (104 - 32) - 50 * (32 - 24)
+  expect not is_confirmed(forged, requests, demand, 8, 3)
+}
+
 test "the check turns down classes that aren't the best, or aren't allowed" {
   requests = histogram_of([(8, 100), (24, 50), (30, 40), (100, 10)])
   demand = demand_of(requests.bins, 8)

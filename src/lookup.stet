@@ -15,11 +15,18 @@ pub type Lookup {
   claim every class in @classes { class % (1 << @shift) == 0 }
   claim every step, entry in @entries { is_first_fit(@classes, entry, step << @shift) }
 
+  // The table reaches the largest class.
+  claim @classes.size > 0 and (@entries.size - 1) << @shift == @classes[@classes.size - 1]
+
 // Whether class number `index` holds `size`, and no earlier one does.
 pub spec fn is_first_fit(classes: [Int], index: Int, size: Int) -> Bool {
   0 <= index < classes.size
     and classes[index] >= size
     and every earlier in 0..index { classes[earlier] < size }
+}
+
+pub spec fn are_multiples(classes: [Int], shift: Shift) -> Bool {
+  every class in classes { class % (1 << shift) == 0 }
 }
 
 pub data TooLarge { bytes: Int }
@@ -28,9 +35,10 @@ pub fn Lookup.new(classes: [Int], max_bytes: Int) -> Lookup {
   require classes.size > 0 and classes[0] > 0, rounding.is_ascending(classes)
   claim if succeeds { result.classes == classes and result.bytes() <= max_bytes }
 
-  // The table reaches the largest class.
-  claim if succeeds {
-    (result.entries.size - 1) << result.shift == classes[classes.size - 1]
+  // It's refused only if no step that the classes allow gives a table that's small enough.
+  claim every shift in 0..=62 {
+    steps = classes[classes.size - 1] / (1 << shift) + 1
+    if are_multiples(classes, shift) and steps * entry_bytes(classes.size) <= max_bytes { succeeds }
   }
 
   shift = common_shift(classes)
@@ -71,6 +79,9 @@ pub table entry_bytes(classes: Int) -> Int {
 
 fn common_shift(classes: [Int]) -> Shift {
   claim every class in classes { class % (1 << result) == 0 }
+  claim every shift in 0..=62 {
+    if are_multiples(classes, shift) { shift <= result }
+  }
 
   var shift: Shift = 0
   while shift < 62 and classes.all(class => class % (2 << shift) == 0) { shift += 1 }
