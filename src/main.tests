@@ -130,6 +130,30 @@ test "options out of range are refused" with scenarios {
   })
 }
 
+test "the defaults are the documented ones" {
+  options = Options { file: none, max_size: none, no_test: false }
+  expect (options.classes, options.max_pages, options.format) == (32, 16, :report)
+  expect [options.align, options.page, options.max_table, options.region].map(size => "{size}")
+    == ["16", "4K", "64K", "256M"]
+}
+
+test "a page may be as small as the alignment, and as large as 1G" with scenarios {
+  with_tool(() => {
+    expect run_command("in --page 16").exit_code == 0
+    expect run_command("in --no-test --page 1G").exit_code == 0
+    expect run_command("in --no-test --page 2G").exit_code == 2
+  })
+}
+
+test "a table of many classes is printed whole, with its size in wide entries" with scenarios {
+  input = List.filled_by(300, at => "{at + 1}\n").join("")
+  with_tool(() => {
+    printed = run_command("-a 1 -n 300 --no-test", input: input).stdout
+    expect expand_runs(part_of(printed, "602 bytes: class = table[(size + 0) >> 0]", "\n\n"))
+      == List.filled_by(301, size => max(size - 1, 0))
+  })
+}
+
 test "a design whose table isn't small is refused" with scenarios {
   with_tool(() => {
     expect run_command("", input: "16\n2097152\n")

@@ -27,3 +27,4 @@ awk 'BEGIN { for (size = 1; size <= 1000000; size++) print size, 1 + size * 7919
 "$PROGRAM" wide --classes 10000 --max-table 128K --no-test > report
 expect_line '^10000 classes'
 expect_line "^lost to rounding +$(waste_of report wide) +- "
+expect_line "^requested +$(awk '{ bytes += $1 * $2 } END { printf "%.0f", bytes }' wide) +- "
