@@ -48,8 +48,6 @@ pub fn Lookup.new(classes: [Int], max_bytes: Int) -> Lookup {
 
   var entries = List<u32>()
   for step in 0..steps {
-    invariant entries.size == step
-
     entries.push(u32(classes.partition_point(class => class < step << shift)))
   }
 

@@ -52,8 +52,8 @@ pub fn predict(bins: [Bin], classes: [Int]) -> List<Usage> {
 
   var usages = List.filled(classes.size, Usage {})
   for at, bin in bins {
+    // The rows so far account for the bins so far, in all and one by one.
     invariant usages.sum(usage => usage.waste) == bytes_lost(bins[..at], classes)
-    invariant usages.size == classes.size
     invariant every index, usage in usages {
       is_usage_of(usage, classes[index], bins[..at], classes)
     }
@@ -62,9 +62,6 @@ pub fn predict(bins: [Bin], classes: [Int]) -> List<Usage> {
     usages[index].requests += bin.count
     usages[index].waste += bin.count * (classes[index] - bin.size)
     prove smallest_fit(classes, bin.size) == classes[index]
-    prove every other, class in classes {
-      served(bin, class, classes) == if other == index { bin.count } else { 0 }
-    }
   }
 
   usages

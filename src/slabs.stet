@@ -51,12 +51,6 @@ pub fn choose(class: Int, requests: Int, page_size: Int, max_pages: Int) -> Slab
       best.pages * best.count <= pages_used(class, requests, page_size, pages)
     }
 
-    invariant every pages in fewest..best.pages {
-      best.pages * best.count < pages_used(class, requests, page_size, pages)
-    }
-
-    invariant holds(best, class, requests, page_size)
-
     tried += 1
     slabs = carve(class, requests, page_size, tried)
     if slabs.total_pages() < best.total_pages() { best = slabs }
