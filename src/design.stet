@@ -65,6 +65,8 @@ pub fn Design.new(requests: Histogram, constraints: Constraints) -> Design {
     result.lookup.classes == result.sizes() and rounding.ascends(result.sizes())
   }
 
+  claim if succeeds { result.lookup.bytes() <= constraints.max_table_bytes }
+
   claim if succeeds {
     every class in result.classes {
       is_right_row(class, result.sizes(), requests.bins, constraints)
