@@ -53,22 +53,49 @@ Designing for a million different sizes takes about a second, whatever the budge
 about a second for each 2 GB or 100 million requests.
 
 ## How far you can rely on it
-**Proved,** for any design that the program returns:
-- The lookup gives the smallest class that holds the request.
-- The predicted waste is the sum of what each request loses in that class.
-- Each class's slabs hold the requests that it's given, and no other slab size up to `--max-pages`
-  holds them in fewer pages.
+**Proved of any design that's printed,** for the options that were given and the requests that were
+read, less those above `--max-size`:
+- The lookup gives the smallest class that holds the request. Its table reaches the largest class,
+  and is within `--max-table`.
+- Each class's row counts just the requests that it's the smallest fit for, and just what they lose.
+  The predicted waste is the sum of what each request loses.
+- Each class has just enough slabs for its requests. No other slab size up to `--max-pages` holds
+  them in fewer pages, and no smaller one holds them in as few.
+
+Those proofs stop at the design's numbers. Writing them out as a report or a header is only tested.
+
+**Proved of a run:**
+- In either format, a design is printed only after it has passed its test, unless you pass
+  `--no-test`. If the test disagrees with it, the run exits with 1.
+- A run that refuses its input or fails its test prints nothing on standard output, and doesn't exit
+  with 0.
+- In the test's allocator, no two live blocks share a byte. Each is aligned, is large enough for its
+  request and lies inside a slab of its class, and the slabs are apart and inside the region.
+
+**Proved of each step of reading:**
+- A line is parsed if and only if, before any comment, it has at most two decimal numbers of up to
+  2^60, and there's no CR in the middle of it. It then adds just the requests that it spells, unless
+  the total would pass 2^60. A line that's refused ends the run.
+- The histogram has exactly the requests that were added, for each size.
+
+Those proofs stop at one line. Splitting the input into lines, and passing each on once, is only
+tested, on generated files and on one of a million lines.
 
 **Checked on every run:**
 - The classes are aligned, are within the budget and hold every request, and no other such choice
   loses fewer bytes. The search isn't proved. It hands over its table as evidence, and the program
   panics unless a check accepts that. The check is proved to accept only a best choice.
-- Unless you pass `--no-test`, every block is aligned, and the bytes that are requested, lost to
-  rounding and unused, as counted in the region's memory, are exactly those predicted.
+- Unless you pass `--no-test`, the bytes that are requested, lost to rounding and unused, as counted
+  in the region's memory, are exactly those predicted.
 
 **Only tested:**
 - That the search always passes its check. It's compared with trying every subset, and with the
   textbook table.
-- Reading the histogram, `--max-size`, counting each class's requests, and which inputs are refused.
-- The test's own allocator: that its blocks are apart and inside their slabs.
-- The printed report and header. The header is compiled, and its lookup is tried on every size.
+- That a design always passes its test, that the test counts the region's bytes rightly, and that
+  nothing else panics.
+- Which runs are refused, and with what message. The steps that choose the classes and build the
+  table are proved to refuse only sums above 2^60 and a table that can't be small enough, but that
+  isn't proved of the whole command.
+- Reading the options, and their defaults.
+- The printed report and header. Their sizes and counts are compared with a plain model's, on
+  generated histograms and options. The header is compiled, and its lookup is tried on every size.
