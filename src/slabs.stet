@@ -1,4 +1,5 @@
 // Chooses how many pages to carve up at a time for a class.
+import cost
 
 // Each slab has `pages` pages and holds `blocks` blocks, and the live requests take `count` slabs.
 pub data Slabs { pages: Int, blocks: Int, count: Int }
@@ -40,6 +41,9 @@ pub spec fn is_best(
 pub fn choose(class: Int, requests: Int, page_size: Int, max_pages: Int) -> Slabs {
   require class >= 1, requests >= 1, page_size >= 1
   claim is_best(result, class, requests, page_size, max_pages)
+
+  // However large `max_pages` is, even a huge heap takes few steps.
+  claim cost.steps() <= 2 * requests.isqrt() + 2
 
   fewest = class.ceil_div(page_size)
   var best = carve(class, requests, page_size, fewest), tried = fewest
