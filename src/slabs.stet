@@ -1,4 +1,6 @@
 // Chooses how many pages to carve up at a time for a class.
+part proofs/slabs
+
 import cost
 
 // Each slab has `pages` pages and holds `blocks` blocks, and the live requests take `count` slabs.
@@ -46,21 +48,49 @@ pub fn choose(class: Int, requests: Int, page_size: Int, max_pages: Int) -> Slab
   claim cost.steps() <= 2 * requests.isqrt() + 2
 
   fewest = class.ceil_div(page_size)
-  var best = carve(class, requests, page_size, fewest), tried = fewest
+  var best = carve(class, requests, page_size, fewest), tried = best
+  spec root = requests.isqrt()
 
-  // A slab that's as large as the best total can't improve on it.
-  while tried < min(max_pages, best.total_pages()) {
-    invariant fewest <= best.pages <= tried <= max(max_pages, fewest)
-    invariant every pages in fewest..=tried {
-      best.pages * best.count <= pages_used(class, requests, page_size, pages)
-    }
+  // A larger slab can only do better if fewer of them are needed, so the other sizes are skipped.
+  while tried.count > 1 {
+    invariant holds(tried, class, requests, page_size) and holds(best, class, requests, page_size)
+    invariant fewest <= best.pages <= tried.pages <= max(max_pages, fewest)
+    invariant best.pages * best.count <= tried.pages * tried.count
+    invariant is_best(best, class, requests, page_size, tried.pages)
+    invariant cost.steps() + tries_left(tried, root) <= 2 * root + 2
+    decreases tries_left(tried, root)
 
-    tried += 1
-    slabs = carve(class, requests, page_size, tried)
-    if slabs.total_pages() < best.total_pages() { best = slabs }
+    next = with_fewer(tried, class, requests, page_size)
+    if next.pages > max_pages { break }
+
+    proof fewer_tries_left(tried, next, class, requests, page_size, root)
+    tried = next
+    if tried.total_pages() < best.total_pages() { best = tried }
   }
 
   best
+}
+
+// Returns the smallest size of slab at which the requests need fewer slabs than these.
+fn with_fewer(slabs: Slabs, class: Int, requests: Int, page_size: Int) -> Slabs {
+  proved require class >= 1, page_size >= 1, slabs.count > 1
+  proved require holds(slabs, class, requests, page_size)
+  claim holds(result, class, requests, page_size)
+  claim result.pages * result.count == pages_used(class, requests, page_size, result.pages)
+  claim result.pages > slabs.pages and result.blocks > slabs.blocks and result.count < slabs.count
+  claim every pages in slabs.pages + 1..result.pages {
+    pages_used(class, requests, page_size, pages) > slabs.pages * slabs.count
+  }
+
+  blocks = requests.ceil_div(slabs.count - 1)
+  enough = (blocks * class).ceil_div(page_size)
+  prove every pages in slabs.pages + 1..enough {
+    pages_used(class, requests, page_size, pages) > slabs.pages * slabs.count
+  } by {
+    too_small_to_save(slabs, class, requests, page_size, pages, blocks)
+  }
+
+  carve(class, requests, page_size, enough)
 }
 
 fn carve(class: Int, requests: Int, page_size: Int, pages: Int) -> Slabs {
