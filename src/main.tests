@@ -174,6 +174,15 @@ test "the region's size can be limited, and the test can be skipped" with scenar
   })
 }
 
+test "a region that's too large to address is refused, but only if the heap would fill it"
+    with scenarios {
+  with_tool(() => {
+    expect run_command("-a 1 --region 1000000000G", input: "1 {1 << 60}")
+      == refused("a region of 1073741824000000000 bytes can't be addressed: lower --region")
+    expect run_command("in --region 1000000000G") == run_command("in")
+  })
+}
+
 test "a header is tested too, unless the test is skipped" with scenarios {
   with_tool(() => {
     expect run_command("in --format c --region 1K")
