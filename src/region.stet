@@ -54,8 +54,8 @@ pub type Region {
   claim cursors_are_free(@cursors, @blocks, @carved)
   claim cursors_are_in_slabs(@cursors, @slabs, @plan.constraints.alignment)
 
-pub fn Region.new(plan: Design, bytes: Size) -> Region {
-  proved require plan.can_be_carved()
+pub fn Region.new(plan: Design, bytes: Int) -> Region {
+  proved require plan.can_be_carved(), bytes <= Size.max_items()
 
   Region {
     plan,
