@@ -30,6 +30,7 @@
   largest class times that count is above 2^60.
 - A table entry takes one byte for up to 256 classes, two for up to 65,536, and otherwise four.
 - The number of requests that `--max-size` left out goes to standard error, if there were any.
-- The test is refused if one slab is larger than `--region`.
+- The test is refused if one slab is larger than `--region`, or if both the heap and `--region` are
+  above 2^48 bytes.
 - A run that's refused, or whose test fails, prints nothing on standard output.
 - K, M and G in options are powers of 1,024.

@@ -113,6 +113,8 @@ fn test_design(plan: Design, requests: Histogram, options: Options) -> Trial {
     fail match e {
       trial.SlabTooLarge(slab) =>
         refusal("a slab of {slab.bytes} bytes doesn't fit in the region: raise --region")
+      trial.RegionTooLarge(region) =>
+        refusal("a region of {region.bytes} bytes can't be addressed: lower --region")
       trial.Discrepancy(found) => Stop {
         exit_code: 1,
         message: "the test failed: {found}, where {plan.predicted()} was predicted",

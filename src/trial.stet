@@ -6,6 +6,7 @@ import ./region { Region }
 pub data Trial { measured: Totals, region_bytes: Int, rounds: Int }
 
 pub data SlabTooLarge { bytes: Int }
+pub data RegionTooLarge { bytes: Int }
 
 // The design didn't do in the region what it should have. That's a bug in this program.
 pub type Discrepancy = misaligned(Int) | totals_differ(Totals)
@@ -23,6 +24,8 @@ pub fn run(plan: Design, requests: Histogram, max_region_bytes: Int) -> Trial {
   }
 
   region_bytes = min(plan.predicted().all(), max_region_bytes)
+  if region_bytes > Size.max_items() { fail RegionTooLarge { bytes: region_bytes } }
+
   var heap = Region.new(plan, region_bytes), measured = Totals {}, rounds = 1
   for bin in requests.bins {
     for _ in 0..bin.count {
