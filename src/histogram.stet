@@ -52,7 +52,7 @@ pub fn Builder.new() -> Builder {
 
 // A line is either refused, or adds just the requests that it spells.
 pub fn Builder.add_line(edit self, line: [u8]) {
-  claim if succeeds { is_readable(line) }
+  claim succeeds == (is_readable(line) and old @requests + count_on(line) <= 1 << 60)
   claim if succeeds {
     every size: Amount {
       @requests_for(size) == (old self).requests_for(size) + asks_for(line, size)
@@ -91,7 +91,11 @@ pub fn Builder.finish(self) -> Histogram? {
   Histogram { bins, requests: @requests }
 }
 
-pub fn Histogram.largest(self) -> Amount { @bins[@bins.size - 1].size }
+pub fn Histogram.largest(self) -> Amount {
+  claim @bins.any(bin => bin.size == result) and @bins.all(bin => bin.size <= result)
+
+  @bins[@bins.size - 1].size
+}
 
 // The requests for at most `max_size` bytes, or none if there aren't any.
 pub fn Histogram.up_to(self, max_size: Int) -> Histogram? {
@@ -125,6 +129,12 @@ pub spec fn asks_for(line: [u8], size: Int) -> Int {
   if words.size == 0 or value_of_digits(words[0], 10) != size { return 0 }
 
   if words.size == 1 { 1 } else { value_of_digits(words[1], 10) }
+}
+
+// How many requests a readable line stands for in all.
+pub spec fn count_on(line: [u8]) -> Int {
+  words = fields(line)
+  if words.size == 0 { 0 } else { asks_for(line, value_of_digits(words[0], 10)) }
 }
 
 // Reads `SIZE COUNT`, or `SIZE` for one request. Returns none for a blank line or a # comment.

@@ -75,6 +75,12 @@ pub table entry_bytes(classes: Int) -> Int {
   else      => 4
 }
 
+// An entry is wide enough for every class's number, and half of it wouldn't be.
+claim every classes in 1..=1 << 32 {
+  bits = 8 * entry_bytes(classes)
+  classes <= 1 << bits and (bits == 8 or classes > 1 << (bits / 2))
+}
+
 fn common_shift(classes: [Int]) -> Shift {
   claim every class in classes { class % (1 << result) == 0 }
   claim every shift in 0..=62 {

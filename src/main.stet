@@ -52,6 +52,7 @@ fn refusal(message: Str) -> Stop { Stop { exit_code: 2, message } }
 fn read_histogram(options: Options) -> Histogram {
   // No line that's refused is skipped.
   claim if succeeds { histogram.Builder.add_line never failed }
+  claim if succeeds { histogram.Builder.finish returned some(result) }
 
   var builder = histogram.Builder.new(), line_number = 0
   io.reader_or_stdin(options.file?.path()).each_line(line => {
@@ -138,7 +139,11 @@ spec fn is_fit_to_print(plan: Design, options: Options) -> Bool {
 
 fn run(options: Options) {
   // The design is made for the user's requests and options, and is tested on those requests.
-  claim before without_large(requests, _) { read_histogram returned requests }
+  claim before read_histogram(given) { given == options }
+  claim before without_large(requests, given) {
+    read_histogram returned requests and given == options
+  }
+
   claim before Design.new(requests, limits) {
     without_large returned requests and is_asked_for(limits, options)
   }
@@ -179,6 +184,7 @@ fn main() -> u8 {
   claim before run(options) { cli.read<Options>(_, _, _, _, _) returned options }
   claim if trial.run failed trial.Discrepancy(_) { result == 1 }
   claim if run returned _ { result == 0 }
+  claim after cli.read<Options>(_, _, _, _, _) returned _ { run called }
 
   // A run that ends early says so, and prints nothing unless it was the printing that failed.
   claim if run failed _ { result != 0 and (result == 3 or io.with_stdout never called) }
