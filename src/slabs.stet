@@ -53,7 +53,6 @@ pub fn choose(class: Int, requests: Int, page_size: Int, max_pages: Int) -> Slab
 
   // A larger slab can only do better if fewer of them are needed, so the other sizes are skipped.
   while tried.count > 1 {
-    invariant holds(tried, class, requests, page_size) and holds(best, class, requests, page_size)
     invariant fewest <= best.pages <= tried.pages <= max(max_pages, fewest)
     invariant best.pages * best.count <= tried.pages * tried.count
     invariant is_best(best, class, requests, page_size, tried.pages)

@@ -18,9 +18,6 @@ proof fn fewer_tries_left(
   require next.blocks > tried.blocks, next.count < tried.count
   require root >= 0, 1 <= requests < (root + 1) * (root + 1)
   claim 0 <= tries_left(next, root) < tries_left(tried, root)
-
-  prove next.count >= 1
-  prove if next.blocks > root { next.count <= root + 1 }
 }
 
 // A larger slab takes more pages in all, unless it has room for enough blocks to do without one
@@ -38,10 +35,7 @@ proof fn too_small_to_save(
   require slabs.pages < pages < (blocks * class).ceil_div(page_size)
   claim pages_used(class, requests, page_size, pages) > slabs.pages * slabs.count
 
-  prove class <= pages * page_size < blocks * class
-
   spec fit = pages * page_size / class
-  prove 1 <= fit < blocks
   prove fit * (slabs.count - 1) < requests
   prove requests.ceil_div(fit) >= slabs.count
 }
