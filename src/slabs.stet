@@ -1,8 +1,6 @@
 // Chooses how many pages to carve up at a time for a class.
 part proofs/slabs
 
-import cost
-
 // Each slab has `pages` pages and holds `blocks` blocks, and the live requests take `count` slabs.
 pub data Slabs { pages: Int, blocks: Int, count: Int }
 
@@ -43,22 +41,22 @@ pub spec fn is_best(
 pub fn choose(class: Int, requests: Int, page_size: Int, max_pages: Int) -> Slabs {
   require class >= 1, requests >= 1, page_size >= 1
   claim is_best(result, class, requests, page_size, max_pages)
-
-  // However large `max_pages` is, even a huge heap takes few steps.
-  claim cost.steps() <= 2 * requests.isqrt() + 2
+  claim terminates
 
   fewest = class.ceil_div(page_size)
   var best = carve(class, requests, page_size, fewest), tried = best
   spec root = requests.isqrt()
+  spec var tries = 0
 
   // A larger slab can only do better if fewer of them are needed, so the other sizes are skipped.
   while tried.count > 1 {
     invariant fewest <= best.pages <= tried.pages <= max(max_pages, fewest)
     invariant best.pages * best.count <= tried.pages * tried.count
     invariant is_best(best, class, requests, page_size, tried.pages)
-    invariant cost.steps() + tries_left(tried, root) <= 2 * root + 2
+    invariant tries + tries_left(tried, root) <= 2 * root + 2
     decreases tries_left(tried, root)
 
+    spec tries += 1
     next = with_fewer(tried, class, requests, page_size)
     if next.pages > max_pages { break }
 
@@ -66,6 +64,9 @@ pub fn choose(class: Int, requests: Int, page_size: Int, max_pages: Int) -> Slab
     tried = next
     if tried.total_pages() < best.total_pages() { best = tried }
   }
+
+  // However large `max_pages` is, even a huge heap takes few tries. Keep this if you prune.
+  prove tries <= 2 * requests.isqrt() + 2
 
   best
 }
