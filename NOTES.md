@@ -4,7 +4,18 @@
 - **How small is "one small table read"?** The best classes can lie anywhere, so the table needs an
   entry for each step of sizes up to the largest. We take small to mean at most 64 KiB, which
   `--max-table` changes. A design that needs more is refused. It's never made coarser to fit, since
-  that would lose more bytes than the best choice.
+  that could lose more bytes than the best choice. With the defaults, a largest class of 1 MiB can
+  already be one entry too many.
+- **If several choices tie, should one whose table fits be preferred?** We take one without regard
+  to its table. So `16 65536`, `1048576 65535` and `2097152 1` with `-n 2` are refused, though the
+  classes 1M and 2M lose no more, and need a table of 3 bytes. The alternative is to search again at
+  a coarser alignment before refusing, and to accept the answer if it loses no more.
+- **Should the header carry `--max-size`?** It gives only the largest class, which can be above the
+  limit. With `100 1`, `105 1000000` and `--max-size 100`, SIZE_CLASS_MAX is 112. An allocator that
+  goes by it serves the million requests that the slabs and the predicted waste leave out. The
+  alternatives are to print the limit too, or to round it up to the alignment.
+- **Should a very long test be announced, or refused?** It makes every request, however many there
+  are, so `16 100000000000` is silent for about a quarter of an hour. Only `--no-test` avoids that.
 - **What makes a slab size good?** The spec doesn't say. We take the one that holds the class's live
   requests in the fewest pages.
 

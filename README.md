@@ -47,10 +47,11 @@ may repeat and come in any order, and `#` begins a comment.
 | `--format` | `report` | Or `c`, for a header |
 
 It exits with 1 if the test disagrees with the design, with 2 if it refuses the input or the options,
-and with 3 if output was lost.
+and with 3 if output was lost. A closed pipe ends it with 141, and running out of memory, as with a
+`--region` that the machine doesn't have, with 102.
 
-Designing for a million different sizes takes about a second, whatever the budget. The test takes
-about a second for each 2 GB or 100 million requests.
+Designing for a million different sizes takes a second or two, whatever the budget. The test takes
+about a second for each 2 GB or 100 million requests, and prints nothing meanwhile.
 
 ## How far you can rely on it
 **Proved of any design that's printed,** for the options that were given and the requests that were
@@ -60,7 +61,8 @@ read, less those above `--max-size`:
 - Each class's row counts just the requests that it's the smallest fit for, and just what they lose.
   The predicted waste is the sum of what each request loses.
 - Each class has just enough slabs for its requests. No other slab size up to `--max-pages` holds
-  them in fewer pages, and no smaller one holds them in as few.
+  them in fewer pages, and no smaller one holds them in as few. However large `--max-pages` is, the
+  number of sizes tried is at most about twice the square root of the class's requests.
 
 Those proofs stop at the design's numbers. Writing them out as a report or a header is only tested.
 
@@ -69,8 +71,9 @@ Those proofs stop at the design's numbers. Writing them out as a report or a hea
   `--no-test`. If the test disagrees with it, the run exits with 1.
 - A run that refuses its input or fails its test prints nothing on standard output, and doesn't exit
   with 0.
-- In the test's allocator, no two live blocks share a byte. Each is aligned, is large enough for its
-  request and lies inside a slab of its class, and the slabs are apart and inside the region.
+- In the test's allocator, no two live blocks share a byte. Each is aligned from the region's start,
+  is large enough for its request and lies inside a slab of its class, and the slabs are apart and
+  inside the region.
 
 **Proved of each step of reading:**
 - A line is parsed if and only if, before any comment, it has at most two decimal numbers of up to
@@ -93,9 +96,9 @@ tested, on generated files and on one of a million lines.
   textbook table.
 - That a design always passes its test, that the test counts the region's bytes rightly, and that
   nothing else panics.
-- Which runs are refused, and with what message. The steps that choose the classes and build the
-  table are proved to refuse only sums above 2^60 and a table that can't be small enough, but that
-  isn't proved of the whole command.
+- Which runs are refused, and with what message. Two steps are proved: choosing the classes refuses
+  only sums above 2^60, and building the table refuses only if those classes can't have one that's
+  small enough. Other classes that lose just as few bytes might have had one (NOTES.md).
 - Reading the options, and their defaults.
 - The printed report and header. Their sizes and counts are compared with a plain model's, on
   generated histograms and options. The header is compiled, and its lookup is tried on every size.
