@@ -326,6 +326,48 @@ test "requests above --max-size are left out, and counted" with scenarios {
   })
 }
 
+test "the header doesn't offer to serve requests that were left out" with scenarios {
+  expected = """
+    /* Written by sizeclass. Rounding loses 12 bytes, on top of 100 requested. */
+    #ifndef SIZE_CLASSES_H
+    #define SIZE_CLASSES_H
+
+    #include <stdint.h>
+
+    #define SIZE_CLASS_COUNT 1
+    #define SIZE_CLASS_MAX 100
+    #define SIZE_CLASS_ALIGNMENT 16
+    #define SIZE_CLASS_PAGE 4096
+
+    static const uint64_t size_class_bytes[1] = \{
+      112,
+    };
+
+    static const uint64_t size_class_pages[1] = \{
+      1,
+    };
+
+    static const uint8_t size_class_table[8] = \{
+      0, 0, 0, 0, 0, 0, 0, 0,
+    };
+
+    /* Returns the smallest class that holds size, which must be at most SIZE_CLASS_MAX. */
+    static inline unsigned size_class_of(uint64_t size) \{
+      return size_class_table[(size + 15) >> 4];
+    }
+
+    #endif
+
+    """
+  with_tool(() => {
+    expect run_command("--max-size 100 --format c", input: "100 1\n105 1000000\n")
+      == CommandResult {
+        stdout: expected,
+        stderr: "sizeclass: requests left out by --max-size: 1000000\n",
+      }
+  })
+}
+
 test "every option in bytes takes a unit" with scenarios {
   with_tool(() => {
     expect run_command("in --align 1K --page 2M --max-size 1G --max-table 1K --region 2M").stdout
