@@ -106,6 +106,9 @@ pub fn Design.new(requests: Histogram, constraints: Constraints) -> Design {
 
 pub fn Design.sizes(self) -> List<Int> { @classes.map(class => class.size) }
 
+// The largest request that the classes are to serve.
+pub fn Design.max_request(self) -> Int { @classes[@classes.size - 1].size }
+
 pub fn Design.waste(self) -> Int { @classes.sum(class => class.usage.waste) }
 
 pub fn Design.slab_bytes(self, class: Class) -> Int { class.slabs.pages * @constraints.page_size }

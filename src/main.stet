@@ -155,6 +155,16 @@ fn run(options: Options) {
   claim before c_header.of(plan) { is_fit_to_print(plan, options) }
   claim before report.of(plan, _) { is_fit_to_print(plan, options) }
 
+  // The header serves a request that was read if and only if the design counted it.
+  claim before c_header.of(plan) {
+    any read_histogram(_) returned all {
+      any Design.new(counted, _) returned made {
+        made == plan
+          and every bin in all.bins { (bin.size <= plan.max_request()) == counted.bins.has(bin) }
+      }
+    }
+  }
+
   // The report's measured column comes from the test.
   claim before report.of(_, tested) {
     if tested is some(done) { trial.run returned done } else { options.no_test }

@@ -368,6 +368,40 @@ test "the header doesn't offer to serve requests that were left out" with scenar
   })
 }
 
+// Every limit keeps the first request. Many fall between a request and its class.
+test "an allocator that goes by the header serves what was counted, and loses what it says" (
+  seed: u32,
+) with scenarios {
+  var rng = random.new(seed), bins = List<(Int, Int)>()
+  for _ in 0..=rng.below(20) { bins.push((rng.below(200), 1 + rng.below(20))) }
+
+  input = bins.map(((size, count)) => "{size} {count}\n").join("")
+  limit: Int? = if rng.below(5) == 0 { none } else { bins[0].0 + rng.below(3) * rng.below(40) }
+  var options = "-a {1 << rng.below(7)} -n {1 + rng.below(6)} --page 64"
+  if limit is some(bytes) { options.add(" --max-size {bytes}") }
+
+  with_tool(() => {
+    header = run_command("{options} --format c", input: input).stdout
+    numbers = numbers_in(part_of(header, "/*", "static"))
+    (promised, size_class_max) = (numbers[0], numbers[2][0])
+    sizes = numbers_in(part_of(header, "size_class_bytes", "};")).join([])
+    var lost = 0, requested = 0
+    for (size, count) in bins {
+      expect (size <= size_class_max) == (size <= (limit else size))
+      if size > size_class_max { continue }
+
+      class = sizes.filter(class => class >= size).min() else panic("no class holds {size}")
+      lost += count * (class - size)
+      requested += count * size
+    }
+
+    expect promised == [lost, requested]
+
+    largest = sizes[sizes.size - 1]
+    expect size_class_max == min(largest, limit else largest)
+  })
+}
+
 test "every option in bytes takes a unit" with scenarios {
   with_tool(() => {
     expect run_command("in --align 1K --page 2M --max-size 1G --max-table 1K --region 2M").stdout
