@@ -10,10 +10,6 @@
   to its table. So `16 65536`, `1048576 65535` and `2097152 1` with `-n 2` are refused, though the
   classes 1M and 2M lose no more, and need a table of 3 bytes. The alternative is to search again at
   a coarser alignment before refusing, and to accept the answer if it loses no more.
-- **Should the header carry `--max-size`?** It gives only the largest class, which can be above the
-  limit. With `100 1`, `105 1000000` and `--max-size 100`, SIZE_CLASS_MAX is 112. An allocator that
-  goes by it serves the million requests that the slabs and the predicted waste leave out. The
-  alternatives are to print the limit too, or to round it up to the alignment.
 - **Should a very long test be announced, or refused?** It makes every request, however many there
   are, so `16 100000000000` is silent for about a quarter of an hour. Only `--no-test` avoids that.
 - **What makes a slab size good?** The spec doesn't say. We take the one that holds the class's live
@@ -26,6 +22,8 @@
 4. The waste that's predicted is exactly the waste that's measured in the region.
 5. No two live blocks share a byte, and each is aligned and inside its slab.
 6. No line of my histogram is misread or silently dropped.
+7. A request in my histogram is at most SIZE_CLASS_MAX if and only if the design counted it. So an
+   allocator that goes by the header loses exactly the bytes that the header says.
 
 ## Other rules
 - A request for 0 bytes gets the smallest class, and all of that block counts as waste.

@@ -31,6 +31,10 @@ lookup table of 376 bytes: class = table[(size + 7) >> 3]
 
     out/sizeclass examples/heap.txt --format c > tmp/size_classes.h
 
+The header's `SIZE_CLASS_MAX` is the largest request that the classes are to serve. It's the smaller
+of the largest class and `--max-size`, which is never rounded and may be 0. Without `--max-size`,
+it's the largest class. The classes are aligned, so the largest can be above it.
+
 Each line of the file, or of standard input, is `SIZE COUNT`, or just `SIZE` for one request. Sizes
 may repeat and come in any order, and `#` begins a comment.
 
@@ -63,6 +67,8 @@ read, less those above `--max-size`:
 - Each class has just enough slabs for its requests. No other slab size up to `--max-pages` holds
   them in fewer pages, and no smaller one holds them in as few. However large `--max-pages` is, the
   number of sizes tried is at most about twice the square root of the class's requests.
+- For a header, a request that was read is at most `SIZE_CLASS_MAX` if and only if the design counted
+  it. This covers the requests above `--max-size` too.
 
 Those proofs stop at the design's numbers. Writing them out as a report or a header is only tested.
 
@@ -102,3 +108,4 @@ tested, on generated files and on one of a million lines.
 - Reading the options, and their defaults.
 - The printed report and header. Their sizes and counts are compared with a plain model's, on
   generated histograms and options. The header is compiled, and its lookup is tried on every size.
+  An allocator that goes by a generated header loses just the bytes that it says.

@@ -11,6 +11,7 @@ pub data Constraints {
   page_size: Int,
   max_pages: Int,
   max_table_bytes: Int,
+  max_size: Int?,  // Larger requests are served elsewhere, and were left out of the histogram.
 }
 
 pub data Class { size: Int, usage: Usage, slabs: Slabs }
@@ -106,8 +107,11 @@ pub fn Design.new(requests: Histogram, constraints: Constraints) -> Design {
 
 pub fn Design.sizes(self) -> List<Int> { @classes.map(class => class.size) }
 
-// The largest request that the classes are to serve.
-pub fn Design.max_request(self) -> Int { @classes[@classes.size - 1].size }
+// The largest request that the classes are to serve. Alignment can put a class above it.
+pub fn Design.max_request(self) -> Int {
+  largest = @classes[@classes.size - 1].size
+  min(largest, @constraints.max_size else largest)
+}
 
 pub fn Design.waste(self) -> Int { @classes.sum(class => class.usage.waste) }
 

@@ -96,6 +96,7 @@ fn make_design(requests: Histogram, options: Options) -> Design {
     page_size: options.page.bytes,
     max_pages: options.max_pages,
     max_table_bytes: options.max_table.bytes,
+    max_size: options.max_size?.bytes,
   }
 
   Design.new(requests, constraints) catch e {
@@ -130,6 +131,7 @@ spec fn is_asked_for(limits: Constraints, options: Options) -> Bool {
     and limits.page_size == options.page.bytes
     and limits.max_pages == options.max_pages
     and limits.max_table_bytes == options.max_table.bytes
+    and limits.max_size == options.max_size?.bytes
 }
 
 // Whether this run made the design, and has seen it pass its test or was told to skip that.

@@ -368,6 +368,24 @@ test "the header doesn't offer to serve requests that were left out" with scenar
   })
 }
 
+test "--max-size lowers SIZE_CLASS_MAX, unrounded, and changes no other line" with scenarios {
+  // The options, the limit, the lines that it keeps and leaves out, the largest class, and
+  // SIZE_CLASS_MAX.
+  (options, limit, kept, left_out, largest, expected) = each(
+    ("", 1000, "24 10\n100 5\n", "2000 1\n", 112, 112),
+    ("", 111, "40 3\n97 2\n", "", 112, 111),
+    ("-a 64 -n 2", 1000, "60 9\n200 4\n990 2\n1000 1\n", "1001 77\n", 1024, 1000),
+    ("", 0, "0 5\n", "1 7\n", 16, 0),
+  )
+
+  with_tool(() => {
+    unlimited = run_command("--format c {options}", input: kept).stdout
+    limited = run_command("--format c --max-size {limit} {options}", input: kept + left_out).stdout
+    expect unlimited.contains("#define SIZE_CLASS_MAX {largest}\n")
+    expect limited == unlimited.replace("_MAX {largest}\n", "_MAX {expected}\n")
+  })
+}
+
 // Every limit keeps the first request. Many fall between a request and its class.
 test "an allocator that goes by the header serves what was counted, and loses what it says" (
   seed: u32,
