@@ -1,19 +1,8 @@
 # Notes
 
 ## Open questions
-- **How small is "one small table read"?** The best classes can lie anywhere, so the table needs an
-  entry for each step of sizes up to the largest. We take small to mean at most 64 KiB, which
-  `--max-table` changes. A design that needs more is refused. It's never made coarser to fit, since
-  that could lose more bytes than the best choice. With the defaults, a largest class of 1 MiB can
-  already be one entry too many.
-- **If several choices tie, should one whose table fits be preferred?** We take one without regard
-  to its table. So `16 65536`, `1048576 65535` and `2097152 1` with `-n 2` are refused, though the
-  classes 1M and 2M lose no more, and need a table of 3 bytes. The alternative is to search again at
-  a coarser alignment before refusing, and to accept the answer if it loses no more.
 - **Should a very long test be announced, or refused?** It makes every request, however many there
   are, so `16 100000000000` is silent for about a quarter of an hour. Only `--no-test` avoids that.
-- **What makes a slab size good?** The spec doesn't say. We take the one that holds the class's live
-  requests in the fewest pages.
 
 ## Rules that must always hold
 1. Every request gets the smallest class that holds it, from one read of the table.
@@ -31,6 +20,10 @@
 - Lines end with LF or CR LF. One with a CR in the middle is refused, even if that's in a comment.
 - A histogram with no requests is refused.
 - Fewer classes than the budget are used only when another wouldn't save a byte.
+- Where choices of classes tie, any one of them may be taken, without regard to its table.
+- A table is small if it's at most `--max-table`, which is 64K by default. A larger one is refused,
+  and is never made coarser.
+- The best slab size holds the class's live requests in the fewest pages.
 - If several slab sizes take equally few pages, the smallest is chosen.
 - A slab has no header in its pages. A class that's larger than `--max-pages` allows gets the fewest
   pages that hold one block.

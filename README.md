@@ -50,6 +50,10 @@ may repeat and come in any order, and `#` begins a comment.
 | `--no-test` | | Skips the test, which writes every byte of every request |
 | `--format` | `report` | Or `c`, for a header |
 
+A design whose table is above `--max-table` is refused. Where choices of classes tie, any one of them
+may be taken, without regard to its table. So a run can be refused though other classes lose just as
+few bytes and have a table that fits. Raising `--max-table` gets past that.
+
 It exits with 1 if the test disagrees with the design, with 2 if it refuses the input or the options,
 and with 3 if output was lost. A closed pipe ends it with 141, and running out of memory, as with a
 `--region` that the machine doesn't have, with 102.
@@ -104,7 +108,7 @@ tested, on generated files and on one of a million lines.
   nothing else panics.
 - Which runs are refused, and with what message. Two steps are proved: choosing the classes refuses
   only sums above 2^60, and building the table refuses only if those classes can't have one that's
-  small enough. Other classes that lose just as few bytes might have had one (NOTES.md).
+  small enough. Other classes that lose just as few bytes might have had one.
 - Reading the options, and their defaults.
 - The printed report and header. Their sizes and counts are compared with a plain model's, on
   generated histograms and options. The header is compiled, and its lookup is tried on every size.
