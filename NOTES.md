@@ -1,9 +1,5 @@
 # Notes
 
-## Open questions
-- **Should a very long test be announced, or refused?** It makes every request, however many there
-  are, so `16 100000000000` is silent for about a quarter of an hour. Only `--no-test` avoids that.
-
 ## Rules that must always hold
 1. Every request gets the smallest class that holds it, from one read of the table.
 2. No other aligned choice of classes within my budget loses fewer bytes to rounding.
@@ -13,6 +9,7 @@
 6. No line of my histogram is misread or silently dropped.
 7. A request in my histogram is at most SIZE_CLASS_MAX if and only if the design counted it. So an
    allocator that goes by the header loses exactly the bytes that the header says.
+8. A long test says so before it starts, and that changes neither standard output nor the exit code.
 
 ## Other rules
 - A request for 0 bytes gets the smallest class, and all of that block counts as waste.
@@ -34,5 +31,8 @@
 - The number of requests that `--max-size` left out goes to standard error, if there were any.
 - The test is refused if one slab is larger than `--region`, or if both the heap and `--region` are
   above 2^48 bytes.
+- The line about a long test follows any line about requests that were left out. It isn't written in
+  a run that's refused, even if that's for its slab or its region.
+- The test makes every request, and is never refused or cut short for its length.
 - A run that's refused, or whose test fails, prints nothing on standard output.
 - K, M and G in options are powers of 1,024.
