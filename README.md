@@ -59,7 +59,11 @@ and with 3 if output was lost. A closed pipe ends it with 141, and running out o
 `--region` that the machine doesn't have, with 102.
 
 Designing for a million different sizes takes a second or two, whatever the budget. The test takes
-about a second for each 2 GB or 100 million requests, and prints nothing meanwhile.
+about a second for each 2 GB or 100 million requests. If it has more than 100,000,000 requests, or
+"all slabs" is more than 2 GiB, it first says so on standard error. Only the requests that
+`--max-size` kept count.
+
+    sizeclass: a long test is starting (requests: 100000001, bytes of slabs: 1600004096); --no-test skips it
 
 ## How far you can rely on it
 **Proved of any design that's printed,** for the options that were given and the requests that were
@@ -81,6 +85,8 @@ Those proofs stop at the design's numbers. Writing them out as a report or a hea
   `--no-test`. If the test disagrees with it, the run exits with 1.
 - A run that refuses its input or fails its test prints nothing on standard output, and doesn't exit
   with 0.
+- By the time that the test sets up its region, a long test has been announced once, with its own
+  numbers, and a short one hasn't. A run that's refused, or has `--no-test`, announces none.
 - In the test's allocator, no two live blocks share a byte. Each is aligned from the region's start,
   is large enough for its request and lies inside a slab of its class, and the slabs are apart and
   inside the region.
@@ -109,6 +115,8 @@ tested, on generated files and on one of a million lines.
 - Which runs are refused, and with what message. Two steps are proved: choosing the classes refuses
   only sums above 2^60, and building the table refuses only if those classes can't have one that's
   small enough. Other classes that lose just as few bytes might have had one.
+- The announcement's wording, that it follows the line about requests that were left out, that it
+  comes through a pipe at once, and that it changes neither standard output nor the exit code.
 - Reading the options, and their defaults.
 - The printed report and header. Their sizes and counts are compared with a plain model's, on
   generated histograms and options. The header is compiled, and its lookup is tried on every size.

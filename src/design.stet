@@ -119,6 +119,8 @@ pub fn Design.slab_bytes(self, class: Class) -> Int { class.slabs.pages * @const
 
 pub fn Design.predicted(self) -> Totals {
   claim result.rounding == @waste()
+  claim result.all()
+    == @classes.sum(class => class.slabs.count * class.slabs.pages) * @constraints.page_size
 
   carved = @classes.sum(class => class.slabs.total_pages()) * @constraints.page_size
   Totals { requested: @requested, rounding: @waste(), unused: carved - @requested - @waste() }

@@ -8,6 +8,7 @@ import ./classes
 import ./design { Constraints, Design }
 import ./histogram { BadLine, Histogram }
 import ./lookup
+import ./region
 import ./report
 import ./trial { Trial }
 
@@ -108,10 +109,29 @@ fn make_design(requests: Histogram, options: Options) -> Design {
   }
 }
 
+// A test is long if it has more than either of these.
+const long_test_requests = 100_000_000
+const long_test_slab_bytes = 2 << 30
+
+fn announce_if_long(plan: Design, requests: Histogram) {
+  slab_bytes = plan.predicted().all()
+  if requests.requests > long_test_requests or slab_bytes > long_test_slab_bytes {
+    announce(requests.requests, slab_bytes)
+  }
+}
+
+fn announce(requests: Int, slab_bytes: Int) {
+  claim Log.line.calls.size == 1
+
+  Log.line(
+    "sizeclass: a long test is starting (requests: {requests}, bytes of slabs: {slab_bytes}); --no-test skips it"
+  )
+}
+
 fn test_design(plan: Design, requests: Histogram, options: Options) -> Trial {
   proved require plan.can_be_carved()
 
-  trial.run(plan, requests, options.region.bytes) catch e {
+  trial.run(plan, requests, options.region.bytes, () => announce_if_long(plan, requests)) catch e {
     fail match e {
       trial.SlabTooLarge(slab) =>
         refusal("a slab of {slab.bytes} bytes doesn't fit in the region: raise --region")
@@ -139,6 +159,19 @@ spec fn is_fit_to_print(plan: Design, options: Options) -> Bool {
   Design.new returned plan and (options.no_test or trial.run(plan: plan) returned _)
 }
 
+// Whether a long test has been announced once, with its own numbers, or a short one not at all.
+spec fn is_announced_if_long(plan: Design, requests: Histogram) -> Bool {
+  slab_bytes =
+    plan.classes.sum(class => class.slabs.count * class.slabs.pages) * plan.constraints.page_size
+  if requests.requests > 100_000_000 or slab_bytes > 2_147_483_648 {
+    announce.calls.size == 1 and any announce(count, bytes) returned _ {
+      count == requests.requests and bytes == slab_bytes
+    }
+  } else {
+    announce never called
+  }
+}
+
 fn run(options: Options) {
   // The design is made for the user's requests and options, and is tested on those requests.
   claim before read_histogram(given) { given == options }
@@ -150,7 +183,14 @@ fn run(options: Options) {
     without_large returned requests and is_asked_for(limits, options)
   }
 
-  claim before trial.run(_, requests, _) { without_large returned requests }
+  claim before trial.run(_, requests, _, _) { without_large returned requests }
+
+  // A long test says so before it has a region to make requests in.
+  claim before region.Region.new(plan, _) {
+    any without_large(_, _) returned kept { is_announced_if_long(plan, kept) }
+  }
+
+  claim if options.no_test { announce never called }
 
   // Whatever the format, an untested design goes out only with --no-test.
   claim before io.with_stdout(_) { options.no_test or trial.run returned _ }
@@ -202,6 +242,9 @@ fn main() -> u8 {
   claim if run failed _ { result != 0 and (result == 3 or io.with_stdout never called) }
   claim never uses Stdout except [io.with_stdout, cli.read, cli.report]
   claim never uses io.with_stdout except [run]
+
+  // A run that's refused announces no test.
+  claim if result == 2 { announce never called }
 
   options = cli.read<Options>("sizeclass") catch e { return cli.report(e) }
   run(options) catch stop {

@@ -420,6 +420,51 @@ test "an allocator that goes by the header serves what was counted, and loses wh
   })
 }
 
+fn announcement(requests: Int, slab_bytes: Int) -> Text {
+  "sizeclass: a long test is starting (requests: {requests}, bytes of slabs: {slab_bytes}); "
+    + "--no-test skips it"
+}
+
+// A long test is too slow to run here, so test/long.sh has those.
+test "a test is long above 100,000,000 requests or 2 GiB of slabs" {
+  // The pages are 64 bytes. Rounding and unused bytes count toward the slabs.
+  (size, count, slab_bytes, is_long) = each(
+    (16, 100_000_000, 1_600_000_000, false),
+    (16, 100_000_001, 1_600_000_064, true),
+    (49, 1 << 25, 2_147_483_648, false),
+    (49, (1 << 25) + 1, 2_147_483_712, true),
+    (272, 7_000_000, 2_240_000_000, true),
+    (64, 200_000_000, 12_800_000_000, true),
+  )
+
+  requests = histogram_of([(size, count)])
+  plan = design_for(requests, alignment: 16, budget: 1)
+  expect plan.predicted().all() == slab_bytes
+
+  announce_if_long(plan, requests)
+  expected: List<Text> = if is_long { [announcement(count, slab_bytes)] } else { [] }
+  expect Log.line.calls.map(call => "{call.args.s}") == expected
+}
+
+test "a test that's skipped or refused isn't announced, nor are requests that were left out"
+    with scenarios {
+  with_tool(() => {
+    long = "16 {1 << 50}\n"
+    skipped = run_command("--no-test", input: long)
+    expect skipped.exit_code == 0 and skipped.stderr == ""
+    expect run_command("--max-table 1", input: long)
+      == refused("the lookup table would take 2 bytes: set --max-size, or raise --max-table")
+    expect run_command("--region 1K", input: long)
+      == refused("a slab of 4096 bytes doesn't fit in the region: raise --region")
+    expect run_command("--region {1 << 49}", input: long)
+      == refused("a region of {1 << 49} bytes can't be addressed: lower --region")
+    expect run_command("--max-size 8", input: long + "8\n") == CommandResult {
+      stdout: run_command("", input: "8\n").stdout,
+      stderr: "sizeclass: requests left out by --max-size: {1 << 50}\n",
+    }
+  })
+}
+
 test "every option in bytes takes a unit" with scenarios {
   with_tool(() => {
     expect run_command("in --align 1K --page 2M --max-size 1G --max-table 1K --region 2M").stdout

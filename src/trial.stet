@@ -14,7 +14,9 @@ pub type Discrepancy = misaligned(Int) | totals_differ(Totals)
 // If the requests don't all fit at once, the region is measured and emptied each time that it
 // fills. They're made in order of size, so by then every slab is either full or the last of its
 // class, and the rounds use the same slabs as one large region would.
-pub fn run(plan: Design, requests: Histogram, max_region_bytes: Int) -> Trial {
+//
+// `on_start` is called once the test can't be refused, and before any of its slow work.
+pub fn run(plan: Design, requests: Histogram, max_region_bytes: Int, on_start: fn()) -> Trial {
   proved require plan.can_be_carved()
   claim if succeeds { result.measured == plan.predicted() }
 
@@ -25,6 +27,8 @@ pub fn run(plan: Design, requests: Histogram, max_region_bytes: Int) -> Trial {
 
   region_bytes = min(plan.predicted().all(), max_region_bytes)
   if region_bytes > Size.max_items() { fail RegionTooLarge { bytes: region_bytes } }
+
+  on_start()
 
   var heap = Region.new(plan, region_bytes), measured = Totals {}, rounds = 1
   for bin in requests.bins {
