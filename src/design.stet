@@ -36,9 +36,13 @@ pub fn Totals.add(edit self, more: Totals) {
 // Whether a class's row has that class's own requests and rounding, and the best slabs for them.
 pub spec fn is_right_row(class: Class, sizes: [Int], bins: [Bin], limits: Constraints) -> Bool {
   rounding.is_usage_of(class.usage, class.size, bins, sizes)
-    and slabs.is_best(
-      class.slabs, class.size, class.usage.requests, limits.page_size, limits.max_pages,
-    )
+    and if class.usage.requests == 0 {
+      slabs.is_best_empty(class.slabs, class.size, limits.page_size, limits.max_pages)
+    } else {
+      slabs.is_best(
+        class.slabs, class.size, class.usage.requests, limits.page_size, limits.max_pages,
+      )
+    }
 }
 
 // What an allocator relies on: the table is for these classes, each block fits in its slab, and
@@ -93,7 +97,12 @@ pub fn Design.new(requests: Histogram, constraints: Constraints) -> Design {
     invariant every class in chosen { is_right_row(class, sizes, requests.bins, constraints) }
 
     usage = usages[at]
-    slab_plan = slabs.choose(size, usage.requests, constraints.page_size, constraints.max_pages)
+    slab_plan = if usage.requests == 0 {
+      slabs.choose_empty(size, constraints.page_size, constraints.max_pages)
+    } else {
+      slabs.choose(size, usage.requests, constraints.page_size, constraints.max_pages)
+    }
+
     chosen.push(Class { size, usage, slabs: slab_plan })
   }
 

@@ -14,7 +14,12 @@ pub fn design(requests: [Int], classes: [Int], page: Int, max_pages: Int) -> Pla
   for index, class in classes {
     served = requests.filter(size => class_of(classes, size) == index)
     waste = served.sum(size => class - size)
-    (total, pages) = best_slabs(class, served.size, page, max_pages)
+    (total, pages) = if served.is_empty() {
+      (0, empty_slab(class, page, max_pages))
+    } else {
+      best_slabs(class, served.size, page, max_pages)
+    }
+
     rows.push([index, class, served.size, waste, pages, pages * page / class, total / pages])
     lost += waste
     carved += total * page
@@ -51,4 +56,23 @@ fn best_slabs(class: Int, blocks: Int, page: Int, max_pages: Int) -> (Int, Int) 
   }
 
   choices.min() else panic("the loop found a choice")
+}
+
+// The pages in a slab of a class that has no requests.
+pub fn empty_slab(class: Int, page: Int, max_pages: Int) -> Int {
+  var shares = List<(F64, Int)>(), pages = 0
+  while pages < max_pages or shares.is_empty() {
+    pages += 1
+    var room = pages * page
+    if room < class { continue }
+
+    while room >= class { room -= class }
+
+    share = F64(room) / F64(pages * page)
+    if share <= 0.125 { return pages }
+
+    shares.push((share, pages))
+  }
+
+  (shares.min_by(choice => choice.0) else panic("the loop found a choice")).1
 }

@@ -93,6 +93,44 @@ fn with_fewer(slabs: Slabs, class: Int, requests: Int, page_size: Int) -> Slabs 
   carve(class, requests, page_size, enough)
 }
 
+// The bytes of a full slab that no block covers.
+pub spec fn unused(class: Int, page_size: Int, pages: Int) -> Int {
+  if class < 1 { 0 } else { pages * page_size % class }
+}
+
+// Whether the slab is of an allowed size, and the smallest that leaves at most an eighth unused. If
+// none does, it has to leave the smallest share unused, and be the smallest that does.
+pub spec fn is_best_empty(slabs: Slabs, class: Int, page_size: Int, max_pages: Int) -> Bool {
+  holds(slabs, class, 0, page_size)
+    and (slabs.pages <= max_pages or (slabs.pages - 1) * page_size < class)
+    and every pages in 1..=max_pages {
+      if pages * page_size >= class { is_preferred(class, page_size, slabs.pages, pages) }
+    }
+}
+
+pub spec fn is_preferred(class: Int, page_size: Int, chosen: Int, rival: Int) -> Bool {
+  ours = unused(class, page_size, chosen)
+  theirs = unused(class, page_size, rival)
+  if 8 * theirs <= rival * page_size { return 8 * ours <= chosen * page_size and chosen <= rival }
+
+  ours * rival < theirs * chosen or (ours * rival == theirs * chosen and chosen <= rival)
+}
+
+// Chooses for a class with no requests. This ends by 64 pages or at the first try, since a slab is
+// full enough once it has eight blocks, or one block and eight pages.
+pub fn choose_empty(class: Int, page_size: Int, max_pages: Int) -> Slabs {
+  require class >= 1, page_size >= 1
+  claim is_best_empty(result, class, page_size, max_pages)
+
+  var best = class.ceil_div(page_size), tried = best
+  while tried < max_pages and best * page_size % class > best * page_size / 8 {
+    tried += 1
+    if tried * page_size % class * best < best * page_size % class * tried { best = tried }
+  }
+
+  carve(class, 0, page_size, best)
+}
+
 fn carve(class: Int, requests: Int, page_size: Int, pages: Int) -> Slabs {
   blocks = pages * page_size / class
   Slabs { pages, blocks, count: requests.ceil_div(blocks) }

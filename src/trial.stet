@@ -22,7 +22,7 @@ pub fn run(plan: Design, requests: Histogram, max_region_bytes: Int, on_start: f
 
   for class in reverse plan.classes {
     bytes = plan.slab_bytes(class)
-    if bytes > max_region_bytes { fail SlabTooLarge { bytes } }
+    if class.slabs.count > 0 and bytes > max_region_bytes { fail SlabTooLarge { bytes } }
   }
 
   region_bytes = min(plan.predicted().all(), max_region_bytes)
