@@ -20,10 +20,12 @@ pub spec fn are_aligned(classes: [Int], alignment: Int) -> Bool {
   alignment >= 1 and every class in classes { class > 0 and class % alignment == 0 }
 }
 
+// Whether no allowed choice loses fewer bytes, or as few with fewer classes.
 pub spec fn is_best(classes: [Int], bins: [Bin], alignment: Int, budget: Int) -> Bool {
   is_allowed(classes, bins, alignment, budget) and every rival: List<Int> {
     if is_allowed(rival, bins, alignment, budget) {
       bytes_lost(bins, classes) <= bytes_lost(bins, rival)
+        and (bytes_lost(bins, classes) < bytes_lost(bins, rival) or classes.size <= rival.size)
     }
   }
 }
@@ -49,7 +51,8 @@ pub fn choose(requests: Histogram, alignment: Int, budget: Int) -> List<Int> {
 }
 
 // With the classes' prices added, no choice costs less than the table's last entry. So a choice
-// that costs just that, and pays for the whole budget, hands out the fewest bytes.
+// that costs just that can only be beaten with more classes, or matched with as many. More are
+// ruled out if it uses the whole budget, or if each request already gets the least that it could.
 fn is_confirmed(
   proposal: Proposal,
   requests: Histogram,
@@ -70,14 +73,19 @@ fn is_confirmed(
   if not classes.all(class => class > 0 and class % alignment == 0) { return false }
   if classes[classes.size - 1] < requests.largest() { return false }
 
-  if not evidence.holds_up(demand, table) { return false }
+  if table.price < 1 or not evidence.holds_up(demand, table) { return false }
 
   waste = rounding.predict(bins, classes).sum(usage => usage.waste)
   handed_out = bins.sum(bin => bin.count * bin.size) + waste
-  if handed_out + table.price * budget != table.costs[bins.size] { return false }
+  if handed_out + table.price * classes.size != table.costs[bins.size] { return false }
+
+  unavoidable = bins.sum(bin => bin.count * (need(bin.size, alignment) - bin.size))
+  if classes.size < budget and waste != unavoidable { return false }
 
   prove every rival: List<Int> {
-    if is_allowed(rival, bins, alignment, budget) { waste <= bytes_lost(bins, rival) }
+    if is_allowed(rival, bins, alignment, budget) {
+      waste + table.price * classes.size <= bytes_lost(bins, rival) + table.price * rival.size
+    }
   } by {
     no_rival_beats_table(demand, table, bins, alignment, budget, rival)
   }

@@ -99,3 +99,17 @@ test "the check turns down classes that aren't the best, or aren't allowed" {
   classes: List<Int> = each([8, 24, 104], [32, 104], [8, 30, 100], [8, 24, 32], [8, 24, 32, 104])
   expect not is_confirmed(Proposal { ..best, classes }, requests, demand, 8, 3)
 }
+
+test "the check turns down a class that saves nothing" {
+  requests = histogram_of([(8, 100), (24, 50)])
+  demand = demand_of(requests.bins, 8)
+  best = search.propose(demand, 3)
+  expect is_confirmed(best, requests, demand, 8, 3)
+  expect not is_confirmed(Proposal { ..best, classes: [8, 16, 24] }, requests, demand, 8, 3)
+}
+
+test "the check turns down the best of a smaller budget" {
+  requests = histogram_of([(8, 100), (24, 50), (30, 40), (100, 10)])
+  demand = demand_of(requests.bins, 8)
+  expect not is_confirmed(search.propose(demand, 2), requests, demand, 8, 3)
+}

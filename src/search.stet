@@ -32,17 +32,19 @@ pub fn propose(demand: Demand, budget: Int) -> Proposal {
 
   // Several numbers of classes can tie at one price, so the count may have jumped past the budget.
   // The cuts for the next price down are then among those that tie.
-  if price > 0 and cuts.size - 1 < budget {
-    cuts = splice(cuts, fill_table(demand, price - 1).cuts(), budget)
+  if cuts.size - 1 < budget {
+    more = fill_table(demand, price - 1).cuts()
+    cuts = if more.size - 1 <= budget { more } else { splice(cuts, more, budget) }
   }
 
   Proposal { classes: cuts[1..].map(end => demand.needs[end - 1]), table }
 }
 
+// The price is never 0, so that the table also shows that fewer classes would lose more.
 fn lowest_price_within(demand: Demand, budget: Int) -> Int {
   // A second class can't save as much as it costs to give every request the largest one.
   bins = demand.needs.size
-  var low = 0, high = demand.needs[bins - 1] * demand.before[bins]
+  var low = 1, high = demand.needs[bins - 1] * demand.before[bins]
   while low < high {
     middle = low + (high - low) / 2
     if fill_table(demand, middle).cuts().size - 1 <= budget {

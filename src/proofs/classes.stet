@@ -65,7 +65,7 @@ proof fn no_rival_beats_table(
   require describes(demand, bins, alignment), evidence.is_unbeaten(demand, table)
   require bins.size > 0, is_allowed(rival, bins, alignment, budget)
   claim table.costs[bins.size]
-    <= bins.sum(bin => bin.count * bin.size) + bytes_lost(bins, rival) + table.price * budget
+    <= bins.sum(bin => bin.count * bin.size) + bytes_lost(bins, rival) + table.price * rival.size
 
   sorted = rival.sorted()
   runs_cost_enough(demand, table, bins, alignment, sorted, sorted.size - 1, bins.size, bins.size)
