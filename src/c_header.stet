@@ -15,7 +15,7 @@ pub fn of(plan: Design) -> Text {
 
     #define SIZE_CLASS_COUNT {sizes.size}
     #define SIZE_CLASS_MAX {plan.max_request()}
-    #define SIZE_CLASS_ALIGNMENT {plan.constraints.alignment}
+    #define SIZE_CLASS_ALIGNMENT {plan.constraints.rules.alignment}
     #define SIZE_CLASS_PAGE {plan.constraints.page_size}
 
     {array("uint64_t", "size_class_bytes", sizes)}

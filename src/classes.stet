@@ -4,26 +4,26 @@ part proofs/classes
 import ./evidence
 import ./histogram { Bin, Histogram, max_amount }
 import ./rounding { bytes_lost, smallest_fit }
+import ./rules { Rules }
 import ./search { Demand, Proposal, Table }
 
 // The search's sums wouldn't fit in an Int.
 pub data TooManyBytes {}
 
-// Whether the classes, in any order, are aligned, are within the budget and hold every request.
-pub spec fn is_allowed(classes: [Int], bins: [Bin], alignment: Int, budget: Int) -> Bool {
-  classes.size <= budget and are_aligned(classes, alignment) and every bin in bins {
+// No choice within the budget meets the rules, and `needed` is the smallest budget that would do.
+pub data OverBudget { needed: Int }
+
+// Whether the classes, in any order, are within the budget, meet the rules and hold every request.
+pub spec fn is_allowed(classes: [Int], bins: [Bin], rules: Rules, budget: Int) -> Bool {
+  classes.size <= budget and rules.are_met_by(classes) and every bin in bins {
     any class in classes { class >= bin.size }
   }
 }
 
-pub spec fn are_aligned(classes: [Int], alignment: Int) -> Bool {
-  alignment >= 1 and every class in classes { class > 0 and class % alignment == 0 }
-}
-
 // Whether no allowed choice loses fewer bytes, or as few with fewer classes.
-pub spec fn is_best(classes: [Int], bins: [Bin], alignment: Int, budget: Int) -> Bool {
-  is_allowed(classes, bins, alignment, budget) and every rival: List<Int> {
-    if is_allowed(rival, bins, alignment, budget) {
+pub spec fn is_best(classes: [Int], bins: [Bin], rules: Rules, budget: Int) -> Bool {
+  is_allowed(classes, bins, rules, budget) and every rival: List<Int> {
+    if is_allowed(rival, bins, rules, budget) {
       bytes_lost(bins, classes) <= bytes_lost(bins, rival)
         and (bytes_lost(bins, classes) < bytes_lost(bins, rival) or classes.size <= rival.size)
     }
@@ -31,19 +31,35 @@ pub spec fn is_best(classes: [Int], bins: [Bin], alignment: Int, budget: Int) ->
 }
 
 // Returns the classes in ascending order. There are fewer than `budget` only if more wouldn't help.
-pub fn choose(requests: Histogram, alignment: Int, budget: Int) -> List<Int> {
-  require alignment >= 1, budget >= 1
-  claim fails
-    == (max(requests.largest(), 1).ceil_div(alignment) * alignment * requests.requests > 1 << 60)
+pub fn choose(requests: Histogram, rules: Rules, budget: Int) -> List<Int> {
+  require budget >= 1
   claim if succeeds {
-    rounding.ascends(result) and is_best(result, requests.bins, alignment, budget)
+    rounding.ascends(result) and is_best(result, requests.bins, rules, budget)
   }
 
-  if need(requests.largest(), alignment) > max_amount / requests.requests { fail TooManyBytes {} }
+  // The budget is refused only if nothing that's within it, or within a smaller one than is asked
+  // for, would do.
+  claim if fails OverBudget(refusal) {
+    refusal.needed > budget and every rival: List<Int> {
+      not is_allowed(rival, requests.bins, rules, refusal.needed - 1)
+    }
+  }
 
-  demand = demand_of(requests.bins, alignment)
+  claim if not (fails OverBudget(_)) {
+    last = max(
+      max(requests.largest(), 1).ceil_div(rules.alignment) * rules.alignment,
+      rules.required.max() else 0,
+    )
+    fails == (last * requests.requests > 1 << 60)
+  }
+
+  needed = rules.fewest_classes(requests.largest())
+  if needed > budget { fail OverBudget { needed } }
+  if rules.last_class(requests.largest()) > max_amount / requests.requests { fail TooManyBytes {} }
+
+  demand = demand_of(requests, rules)
   proposal = search.propose(demand, budget)
-  if not is_confirmed(proposal, requests, demand, alignment, budget) {
+  if not is_confirmed(proposal, requests, demand, rules, budget) {
     panic("the search's classes aren't the best")
   }
 
@@ -57,55 +73,47 @@ fn is_confirmed(
   proposal: Proposal,
   requests: Histogram,
   demand: Demand,
-  alignment: Int,
+  rules: Rules,
   budget: Int,
 ) -> Bool {
-  proved require describes(demand, requests.bins, alignment)
+  proved require describes(demand, requests, rules)
   claim if result {
-    rounding.ascends(proposal.classes)
-      and is_best(proposal.classes, requests.bins, alignment, budget)
+    rounding.ascends(proposal.classes) and is_best(proposal.classes, requests.bins, rules, budget)
   }
 
   classes = proposal.classes
   table = proposal.table
   bins = requests.bins
-  if not (1 <= classes.size <= budget and rounding.is_ascending(classes)) { return false }
-  if not classes.all(class => class > 0 and class % alignment == 0) { return false }
-  if classes[classes.size - 1] < requests.largest() { return false }
-
+  if classes.size > budget or not rules.accept(classes, requests.largest()) { return false }
   if table.price < 1 or not evidence.holds_up(demand, table) { return false }
 
   waste = rounding.predict(bins, classes).sum(usage => usage.waste)
   handed_out = bins.sum(bin => bin.count * bin.size) + waste
-  if handed_out + table.price * classes.size != table.costs[bins.size] { return false }
-
-  unavoidable = bins.sum(bin => bin.count * (need(bin.size, alignment) - bin.size))
-  if classes.size < budget and waste != unavoidable { return false }
-
-  prove every rival: List<Int> {
-    if is_allowed(rival, bins, alignment, budget) {
-      waste + table.price * classes.size <= bytes_lost(bins, rival) + table.price * rival.size
-    }
-  } by {
-    no_rival_beats_table(demand, table, bins, alignment, budget, rival)
+  if handed_out + i128(table.price) * classes.size != table.costs[demand.sizes.size] {
+    return false
   }
 
-  true
+  unavoidable = bins.sum(bin => bin.count * (rules.need(bin.size) - bin.size))
+  classes.size == budget or waste == unavoidable
 }
 
-// The smallest class that could hold `size`. Even an empty request needs an address of its own.
-fn need(size: Int, alignment: Int) -> Int {
-  require alignment >= 1
+fn demand_of(requests: Histogram, rules: Rules) -> Demand {
+  claim describes(result, requests, rules)
 
-  max(size, 1).round_up(alignment)
-}
+  bins = requests.bins
+  last = rules.last_class(requests.largest())
+  sizes = rules.candidates(bins.map(bin => rules.need(bin.size)))
+  var before: List<Int> = [0], held = 0, next = 0
+  for size in sizes {
+    while next < bins.size and bins[next].size <= size {
+      held += bins[next].count
+      next += 1
+    }
 
-fn demand_of(bins: [Bin], alignment: Int) -> Demand {
-  require alignment >= 1
-  claim if histogram.is_sorted(bins) { describes(result, bins, alignment) }
+    before.push(held)
+  }
 
-  var before: List<Int> = [0]
-  for at, bin in bins { before.push(before[at] + bin.count) }
-
-  Demand { needs: bins.map(bin => need(bin.size, alignment)), before }
+  // A rival's class may lie anywhere below a run's first size, so the limit allows for the highest.
+  limits = sizes.map(size => rules.reach(size - rules.alignment, last))
+  Demand { sizes, before, limits }
 }

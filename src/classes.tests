@@ -1,4 +1,7 @@
+import random
 import ./samples { histogram_of, random_histogram }
+
+fn aligned(alignment: Int) -> Rules { Rules { alignment } }
 
 // Returns none if some request has no class.
 fn plain_waste(bins: [Bin], classes: [Int]) -> Int? {
@@ -11,7 +14,7 @@ fn plain_waste(bins: [Bin], classes: [Int]) -> Int? {
 }
 
 fn checked_waste(requests: Histogram, alignment: Int, budget: Int) -> Int? {
-  classes = choose(requests, alignment, budget)
+  classes = choose(requests, aligned(alignment), budget)
   expect classes.size <= budget and classes.is_sorted() and Set.of(classes).size == classes.size
   expect classes.all(class => class > 0 and class % alignment == 0)
   plain_waste(requests.bins, classes)
@@ -19,12 +22,12 @@ fn checked_waste(requests: Histogram, alignment: Int, budget: Int) -> Int? {
 
 test "worked by hand" {
   requests = histogram_of([(8, 100), (24, 50), (30, 40), (100, 10)])
-  expect choose(requests, 8, 1) == [104]
-  expect choose(requests, 8, 2) == [32, 104]
-  expect choose(requests, 8, 3) == [8, 32, 104]
-  expect choose(requests, 8, each(4, 5, Int.max_value())) == [8, 24, 32, 104]
-  expect choose(requests, 64, 3) == [64, 128]
-  expect choose(histogram_of([(0, 5)]), 16, 3) == [16]
+  expect choose(requests, aligned(8), 1) == [104]
+  expect choose(requests, aligned(8), 2) == [32, 104]
+  expect choose(requests, aligned(8), 3) == [8, 32, 104]
+  expect choose(requests, aligned(8), each(4, 5, Int.max_value())) == [8, 24, 32, 104]
+  expect choose(requests, aligned(64), 3) == [64, 128]
+  expect choose(histogram_of([(0, 5)]), aligned(16), 3) == [16]
 }
 
 test "no subset of the aligned sizes does better" (seed: u32) {
@@ -78,38 +81,91 @@ test "evenly spread sizes, where many choices tie" {
 test "the largest sums fit, and larger ones are refused" {
   expect_textbook_wastes(histogram_of([(1, 1), (1 << 58, 1), (1 << 57, 2)]), 1)
   expect_textbook_wastes(histogram_of([(1, 1 << 57), (2, 1), (4, (1 << 57) - 1)]), 1)
-  expect choose(histogram_of([(1 << 60, 1)]), 8, 2) == [1 << 60]
-  expect choose(histogram_of([(1, 1 << 60)]), 2, 2) fails TooManyBytes {}
+  expect choose(histogram_of([(1 << 60, 1)]), aligned(8), 2) == [1 << 60]
+  expect choose(histogram_of([(1, 1 << 60)]), aligned(2), 2) fails TooManyBytes {}
 }
 
 test "the check turns down worse classes, even with a table that's made to match them" {
   requests = histogram_of([(8, 100), (24, 50), (30, 40), (100, 10)])
-  demand = demand_of(requests.bins, 8)
+  demand = demand_of(requests, aligned(8))
   var forged = Proposal { ..search.propose(demand, 3), classes: [8, 24, 104] }
   forged.table.costs[4] += 40 * (104 - 32) - 50 * (32 - 24)
-  expect not is_confirmed(forged, requests, demand, 8, 3)
+  expect not is_confirmed(forged, requests, demand, aligned(8), 3)
 }
 
 test "the check turns down classes that aren't the best, or aren't allowed" {
   requests = histogram_of([(8, 100), (24, 50), (30, 40), (100, 10)])
-  demand = demand_of(requests.bins, 8)
+  demand = demand_of(requests, aligned(8))
   best = search.propose(demand, 3)
-  expect is_confirmed(best, requests, demand, 8, 3)
+  expect is_confirmed(best, requests, demand, aligned(8), 3)
 
   classes: List<Int> = each([8, 24, 104], [32, 104], [8, 30, 100], [8, 24, 32], [8, 24, 32, 104])
-  expect not is_confirmed(Proposal { ..best, classes }, requests, demand, 8, 3)
+  expect not is_confirmed(Proposal { ..best, classes }, requests, demand, aligned(8), 3)
 }
 
 test "the check turns down a class that saves nothing" {
   requests = histogram_of([(8, 100), (24, 50)])
-  demand = demand_of(requests.bins, 8)
+  demand = demand_of(requests, aligned(8))
   best = search.propose(demand, 3)
-  expect is_confirmed(best, requests, demand, 8, 3)
-  expect not is_confirmed(Proposal { ..best, classes: [8, 16, 24] }, requests, demand, 8, 3)
+  expect is_confirmed(best, requests, demand, aligned(8), 3)
+  expect not is_confirmed(
+    Proposal { ..best, classes: [8, 16, 24] },
+    requests,
+    demand,
+    aligned(8),
+    3,
+  )
 }
 
 test "the check turns down the best of a smaller budget" {
   requests = histogram_of([(8, 100), (24, 50), (30, 40), (100, 10)])
-  demand = demand_of(requests.bins, 8)
-  expect not is_confirmed(search.propose(demand, 2), requests, demand, 8, 3)
+  demand = demand_of(requests, aligned(8))
+  expect not is_confirmed(search.propose(demand, 2), requests, demand, aligned(8), 3)
+}
+
+fn plain_meets(classes: [Int], rules: Rules) -> Bool {
+  rules.required.all(size => classes.has(size))
+}
+
+// `best[n]` is the least that a choice of just n classes loses, if any is allowed.
+fn expect_best(requests: Histogram, rules: Rules, best: [Int?]) {
+  needed = best.find_where(waste => waste is not none) else panic("every size together will do")
+  for budget in 1..best.size {
+    if budget < needed {
+      expect choose(requests, rules, budget) fails OverBudget { needed }
+      continue
+    }
+
+    least = best[..budget + 1].filter_map(waste => waste).min()
+    classes = choose(requests, rules, budget)
+    expect plain_meets(classes, rules) and plain_waste(requests.bins, classes) == least
+    expect best.find(least) == classes.size
+  }
+}
+
+// The requests and the required sizes are below the largest of the subsets' sizes.
+test "no subset that meets the rules does better, or as well with fewer classes" (seed: u32) {
+  var rng = random.new(seed)
+  alignment = [1, 4][rng.below(2)]
+  requests = random_histogram(seed, 1 + rng.below(8), 9 * alignment + 1, [2, 1000][rng.below(2)])
+  sizes = List.filled_by(10, i => alignment * (i + 1))
+  rules = Rules { alignment, required: sizes[..9].filter(_ => rng.below(5) == 0) }
+  var best: List<Int?> = List.filled(11, none)
+  for subset in 1..1 << 10 {
+    classes = sizes.filter(class => (subset >> (class / alignment - 1)) & 1 == 1)
+    if not plain_meets(classes, rules) { continue }
+
+    waste = plain_waste(requests.bins, classes) else continue
+    best[classes.size] = min(best[classes.size] else waste, waste)
+  }
+
+  expect_best(requests, rules, best)
+}
+
+test "many required classes fit with the largest sums, and count toward their limit" {
+  requests = histogram_of([(1, 1 << 49), (1000, 1 << 49)])
+  required = List.filled_by(100, i => 925 + i)
+  expect choose(requests, Rules { alignment: 1, required }, 100) == required
+  expect choose(requests, Rules { alignment: 1, required }, 101) == [1] + required
+  expect choose(requests, Rules { alignment: 1, required: [1025] }, 9) fails TooManyBytes {}
 }

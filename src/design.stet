@@ -3,10 +3,11 @@ import ./classes
 import ./histogram { Bin, Histogram }
 import ./lookup { Lookup }
 import ./rounding { Usage }
+import ./rules { Rules }
 import ./slabs { Slabs }
 
 pub data Constraints {
-  alignment: Int,
+  rules: Rules,
   budget: Int,
   page_size: Int,
   max_pages: Int,
@@ -48,18 +49,17 @@ pub spec fn is_right_row(class: Class, sizes: [Int], bins: [Bin], limits: Constr
 // What an allocator relies on: the table is for these classes, each block fits in its slab, and
 // blocks and pages are multiples of the alignment.
 pub spec fn Design.can_be_carved(self) -> Bool {
-  @constraints.alignment >= 1
-    and @constraints.page_size % @constraints.alignment == 0
+  @constraints.page_size % @constraints.rules.alignment == 0
     and @lookup.classes == @classes.map(class => class.size)
     and every class in @classes {
       0 < class.size <= class.slabs.pages * @constraints.page_size
-        and class.size % @constraints.alignment == 0
+        and class.size % @constraints.rules.alignment == 0
     }
 }
 
 pub fn Design.new(requests: Histogram, constraints: Constraints) -> Design {
   claim if succeeds {
-    classes.is_best(result.sizes(), requests.bins, constraints.alignment, constraints.budget)
+    classes.is_best(result.sizes(), requests.bins, constraints.rules, constraints.budget)
   }
 
   claim if succeeds {
@@ -83,11 +83,11 @@ pub fn Design.new(requests: Histogram, constraints: Constraints) -> Design {
       and result.requested == requests.bins.sum(bin => bin.count * bin.size)
   }
 
-  claim if succeeds and constraints.page_size % result.constraints.alignment == 0 {
+  claim if succeeds and constraints.page_size % result.constraints.rules.alignment == 0 {
     result.can_be_carved()
   }
 
-  sizes = classes.choose(requests, constraints.alignment, constraints.budget)
+  sizes = classes.choose(requests, constraints.rules, constraints.budget)
   table = Lookup.new(sizes, constraints.max_table_bytes)
   usages = rounding.predict(requests.bins, sizes)
   var chosen = List<Class>()

@@ -3,7 +3,7 @@ import ./samples { histogram_of }
 test "each class gets its own requests, its own rounding and the best slabs that are allowed" {
   requests = histogram_of([(1000, 30), (1032, 9), (2990, 10), (3000, 5)])
   constraints = Constraints {
-    alignment: 8,
+    rules: Rules { alignment: 8 },
     budget: 2,
     page_size: 4096,
     max_pages: 16,

@@ -3,20 +3,35 @@ part proofs/evidence
 
 import ./search { Demand, Table }
 
-// What it costs to serve the first `end` bins if the last run starts at `start`.
+// What the first `end` sizes cost if the last run starts at `start`.
 pub spec fn offer(demand: Demand, table: Table, start: Int, end: Int) -> Int {
-  if not (has_shape(demand, table) and 0 <= start < end <= demand.needs.size) { return 0 }
+  if not (has_shape(demand, table) and 0 <= start < end <= demand.sizes.size) { return 0 }
 
   requests = demand.before[end] - demand.before[start]
-  table.costs[start] + demand.needs[end - 1] * requests + table.price
+  table.costs[start] + demand.sizes[end - 1] * requests + table.price
+}
+
+// Whether the rules allow a run from `start` to `end`.
+pub spec fn is_run(demand: Demand, start: Int, end: Int) -> Bool {
+  0 <= start < end <= demand.sizes.size
+    and start < demand.limits.size
+    and demand.sizes[end - 1] <= demand.limits[start]
 }
 
 pub spec fn has_shape(demand: Demand, table: Table) -> Bool {
-  size = demand.needs.size + 1
-  demand.before.size == size and table.costs.size == size and table.starts.size == size
+  size = demand.sizes.size + 1
+  demand.limits.size == demand.sizes.size
+    and demand.before.size == size
+    and table.costs.size == size
+    and table.starts.size == size
 }
 
-pub spec fn is_in_order(demand: Demand) -> Bool { rises(demand.needs) and rises(demand.before) }
+pub spec fn is_in_order(demand: Demand) -> Bool {
+  demand.limits.size == demand.sizes.size
+    and rises(demand.sizes)
+    and rises(demand.before)
+    and rises(demand.limits)
+}
 
 pub spec fn rises(numbers: [Int]) -> Bool {
   every j in 0..numbers.size {
@@ -30,8 +45,13 @@ pub spec fn is_unbeaten(demand: Demand, table: Table) -> Bool {
     and table.price >= 0
     and table.costs[0] == 0
     and every end in 1..table.costs.size {
-      every start in 0..end { table.costs[end] <= offer(demand, table, start, end) }
+      every start in 0..end { beats(demand, table, start, end) }
     }
+}
+
+pub spec fn beats(demand: Demand, table: Table, start: Int, end: Int) -> Bool {
+  not is_run(demand, start, end)
+    or (has_shape(demand, table) and table.costs[end] <= offer(demand, table, start, end))
 }
 
 // As `end` grows, later starts only gain on earlier ones. So it's enough to compare each entry with
@@ -40,7 +60,7 @@ pub fn holds_up(demand: Demand, table: Table) -> Bool {
   proved require is_in_order(demand)
   claim if result { is_unbeaten(demand, table) }
 
-  size = demand.needs.size + 1
+  size = demand.sizes.size + 1
   if demand.before.size != size or table.costs.size != size or table.starts.size != size {
     return false
   }
@@ -61,14 +81,14 @@ fn entry_holds_up(demand: Demand, table: Table, end: Int) -> Bool {
 
   first = table.starts[end - 1]
   best = table.starts[end]
-  if not (0 <= first <= best < end) { return false }
+  if not (0 <= first <= best < end and demand.allows(best, end)) { return false }
 
   least = table.costs[end] - table.price
   if demand.cost(table.costs, best, end) != least { return false }
 
   last = if end + 1 < table.starts.size { min(table.starts[end + 1], end - 1) } else { end - 1 }
   for start in first..last + 1 {
-    if demand.cost(table.costs, start, end) < least { return false }
+    if demand.allows(start, end) and demand.cost(table.costs, start, end) < least { return false }
   }
 
   true

@@ -10,6 +10,7 @@ import ./histogram { BadLine, Histogram }
 import ./lookup
 import ./region
 import ./report
+import ./rules { Rules }
 import ./trial { Trial }
 
 // Designs an allocator's size classes from a histogram of its live requests.
@@ -92,7 +93,7 @@ fn make_design(requests: Histogram, options: Options) -> Design {
   prove options.page.bytes % options.align.bytes == 0
 
   constraints = Constraints {
-    alignment: options.align.bytes,
+    rules: Rules { alignment: options.align.bytes },
     budget: options.classes,
     page_size: options.page.bytes,
     max_pages: options.max_pages,
@@ -102,6 +103,7 @@ fn make_design(requests: Histogram, options: Options) -> Design {
 
   Design.new(requests, constraints) catch e {
     fail refusal(match e {
+      classes.OverBudget(budget) => "at least {budget.needed} classes are needed: raise --classes"
       classes.TooManyBytes(_) => "the largest class times the number of requests is above 2^60"
       lookup.TooLarge(table) =>
         "the lookup table would take {table.bytes} bytes: set --max-size, or raise --max-table"
@@ -146,7 +148,7 @@ fn test_design(plan: Design, requests: Histogram, options: Options) -> Trial {
 }
 
 spec fn is_asked_for(limits: Constraints, options: Options) -> Bool {
-  limits.alignment == options.align.bytes
+  limits.rules.alignment == options.align.bytes
     and limits.budget == options.classes
     and limits.page_size == options.page.bytes
     and limits.max_pages == options.max_pages

@@ -42,7 +42,7 @@ pub type Region {
   claim @plan.can_be_carved()
   claim are_apart(@blocks) and are_apart(@slabs)
   claim every block in @blocks {
-    block.start % @plan.constraints.alignment == 0 and is_in_a_slab(block, @slabs)
+    block.start % @plan.constraints.rules.alignment == 0 and is_in_a_slab(block, @slabs)
   }
   claim every slab in @slabs {
     is_slab_of(@plan, slab) and 0 <= slab.start and slab.end <= @carved
@@ -50,9 +50,9 @@ pub type Region {
   claim 0 <= @carved <= @memory.size
 
   // These keep the claims above true of the next block.
-  claim @carved % @plan.constraints.alignment == 0
+  claim @carved % @plan.constraints.rules.alignment == 0
   claim cursors_are_free(@cursors, @blocks, @carved)
-  claim cursors_are_in_slabs(@cursors, @slabs, @plan.constraints.alignment)
+  claim cursors_are_in_slabs(@cursors, @slabs, @plan.constraints.rules.alignment)
 
 pub fn Region.new(plan: Design, bytes: Int) -> Region {
   proved require plan.can_be_carved(), bytes <= Size.max_items()

@@ -28,7 +28,7 @@ fn classes(plan: Design) -> Text {
   }
 
   limits = plan.constraints
-  "{counted(plan.classes.size, "class", "classes")}, aligned to {limits.alignment}, on pages of {limits.page_size}\n"
+  "{counted(plan.classes.size, "class", "classes")}, aligned to {limits.rules.alignment}, on pages of {limits.page_size}\n"
     + unicode.format_table(rows, [Align.right; 7])
 }
 

@@ -2,6 +2,7 @@
 import random
 import ./design { Constraints, Design }
 import ./histogram { Bin, Histogram }
+import ./rules { Rules }
 
 pub fn histogram_of(pairs: [(Int, Int)]) -> Histogram {
   var builder = histogram.Builder.new()
@@ -19,7 +20,7 @@ pub fn random_histogram(seed: u32, lines: Int, sizes: Int, counts: Int) -> Histo
 // The pages are tiny, so that a few requests fill several slabs.
 pub fn design_for(requests: Histogram, alignment: Int, budget: Int) -> Design {
   Design.new(requests, Constraints {
-    alignment,
+    rules: Rules { alignment },
     budget,
     page_size: 64,
     max_pages: 4,

@@ -1,7 +1,8 @@
 // Finds the best classes by dynamic programming.
 //
-// The bins are in order of size, so each class serves a run of them, and is as large as the run's
-// last bin needs. The bytes requested are fixed, so the least is lost when the least is handed out.
+// The sizes that are worth trying are in order, so each class serves the requests for a run of
+// them, and is the run's last size. The bytes requested are fixed, so the least is lost when the
+// least is handed out.
 //
 // The usual table has a row for each number of classes. This one has a single row: it ignores the
 // budget and charges a price for each class, and a binary search finds the price at which the
@@ -9,20 +10,22 @@
 
 // A histogram, in the form that the search works on.
 pub data Demand {
-  needs: List<Int>,   // The smallest aligned class that holds each bin.
-  before: List<Int>,  // How many requests come before each bin, and lastly how many there are.
+  sizes: List<Int>,   // Those that may be classes. The last one has to be.
+  before: List<Int>,  // How many requests the sizes before each one hold, and lastly all of them.
+  limits: List<Int>,  // The largest class that the rules allow for a run that starts at each size.
 }
 
-// The table for one price. Entry `end` is about serving just the first `end` bins.
+// The table for one price. Entry `end` is about just the first `end` sizes.
 pub data Table {
   price: Int,
-  costs: List<Int>,   // The least that the bytes handed out and the classes' prices can add up to.
+  costs: List<i128>,  // The least that the bytes handed out and the classes' prices can add up to.
   starts: List<Int>,  // Where the last run starts, to get that cost.
 }
 
 // The table is the evidence that the classes are the best.
 pub data Proposal { classes: List<Int>, table: Table }
 
+// The budget has to be enough for the limits.
 pub fn propose(demand: Demand, budget: Int) -> Proposal {
   require budget >= 1
 
@@ -37,14 +40,14 @@ pub fn propose(demand: Demand, budget: Int) -> Proposal {
     cuts = if more.size - 1 <= budget { more } else { splice(cuts, more, budget) }
   }
 
-  Proposal { classes: cuts[1..].map(end => demand.needs[end - 1]), table }
+  Proposal { classes: cuts[1..].map(end => demand.sizes[end - 1]), table }
 }
 
 // The price is never 0, so that the table also shows that fewer classes would lose more.
 fn lowest_price_within(demand: Demand, budget: Int) -> Int {
-  // A second class can't save as much as it costs to give every request the largest one.
-  bins = demand.needs.size
-  var low = 1, high = demand.needs[bins - 1] * demand.before[bins]
+  // An extra class can't save as much as it costs to give every request the largest one.
+  count = demand.sizes.size
+  var low = 1, high = demand.sizes[count - 1] * demand.before[count]
   while low < high {
     middle = low + (high - low) / 2
     if fill_table(demand, middle).cuts().size - 1 <= budget {
@@ -57,9 +60,11 @@ fn lowest_price_within(demand: Demand, budget: Int) -> Int {
   low
 }
 
-// The cost of serving the first `end` bins if the last run starts at `start`, without its price.
-pub fn Demand.cost(self, costs: [Int], start: Int, end: Int) -> Int {
-  costs[start] + @needs[end - 1] * (@before[end] - @before[start])
+pub fn Demand.allows(self, start: Int, end: Int) -> Bool { @sizes[end - 1] <= @limits[start] }
+
+// The cost of the first `end` sizes if the last run starts at `start`, without its price.
+pub fn Demand.cost(self, costs: [i128], start: Int, end: Int) -> i128 {
+  costs[start] + i128(@sizes[end - 1]) * (@before[end] - @before[start])
 }
 
 // Each start's cost is a line in the last class's size, and both the slopes and the sizes come in
@@ -67,11 +72,11 @@ pub fn Demand.cost(self, costs: [Int], start: Int, end: Int) -> Int {
 // convex hull trick). A tie goes to the earliest start, which gives the fewest classes.
 fn fill_table(demand: Demand, price: Int) -> Table {
   size = demand.before.size
-  var costs = List.filled(size, 0), starts = List.filled(size, 0)
+  var costs = List.filled(size, i128(0)), starts = List.filled(size, 0)
   var queue = List.filled(size, 0), front = 0, back = 0
   for end in 1..size {
     while back - front >= 2
-        and never_wins(demand.before, costs, queue[back - 2], queue[back - 1], end - 1) {
+        and never_wins(demand, costs, queue[back - 2], queue[back - 1], end - 1) {
       back -= 1
     }
 
@@ -79,7 +84,8 @@ fn fill_table(demand: Demand, price: Int) -> Table {
     back += 1
 
     while back - front >= 2
-        and demand.cost(costs, queue[front + 1], end) < demand.cost(costs, queue[front], end) {
+        and (not demand.allows(queue[front], end)
+          or demand.cost(costs, queue[front + 1], end) < demand.cost(costs, queue[front], end)) {
       front += 1
     }
 
@@ -90,10 +96,16 @@ fn fill_table(demand: Demand, price: Int) -> Table {
   Table { price, costs, starts }
 }
 
-// Whether `late` overtakes `middle` no later than `middle` overtakes `early`.
-fn never_wins(before: [Int], costs: [Int], early: Int, middle: Int, late: Int) -> Bool {
-  i128(costs[late] - costs[middle]) * (before[middle] - before[early])
-    <= i128(costs[middle] - costs[early]) * (before[late] - before[middle])
+// Whether `late` overtakes `middle` before `middle` takes over from `early`, which it does either
+// by costing less or when `early` passes its limit.
+fn never_wins(demand: Demand, costs: [i128], early: Int, middle: Int, late: Int) -> Bool {
+  // The costs can hold many prices each. But these starts are at most one run apart, so the gaps
+  // between them fit in an Int.
+  (early_gap, late_gap) = (Int(costs[middle] - costs[early]), Int(costs[late] - costs[middle]))
+  early_requests = demand.before[middle] - demand.before[early]
+  late_requests = demand.before[late] - demand.before[middle]
+  i128(late_gap) * early_requests <= i128(early_gap) * late_requests
+    and late_gap < demand.limits[early] * late_requests
 }
 
 // Where the runs begin and end, from 0 up to the number of bins.

@@ -40,7 +40,7 @@ pub fn run(plan: Design, requests: Histogram, max_region_bytes: Int, on_start: f
         heap.allocate(bin.size) else panic("an empty region has room for any slab")
       }
 
-      if block & (plan.constraints.alignment - 1) != 0 { fail Discrepancy.misaligned(block) }
+      if block & (plan.constraints.rules.alignment - 1) != 0 { fail Discrepancy.misaligned(block) }
       heap.write(block, bin.size)
     }
   }

@@ -1,3 +1,4 @@
+import ./rules { Rules }
 import ./samples { design_for, histogram_of, random_histogram }
 
 test "the measured waste is the predicted waste, in a region of any size" (seed: u32, spare: u16) {
@@ -33,6 +34,6 @@ test "a wrong prediction is caught" {
 test "a misaligned block is caught" {
   requests = histogram_of([(24, 2)])
   var plan = design_for(requests, alignment: 8, budget: 1)
-  plan.constraints.alignment = 16
+  plan.constraints.rules = Rules { alignment: 16 }
   expect run(plan, requests, 1024, () => {}) fails :misaligned(24)
 }
