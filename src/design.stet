@@ -17,7 +17,14 @@ pub data Constraints {
 
 pub data Class { size: Int, usage: Usage, slabs: Slabs }
 
-pub data Design { constraints: Constraints, classes: List<Class>, lookup: Lookup, requested: Int }
+pub data Design {
+  constraints: Constraints,
+  classes: List<Class>,
+  lookup: Lookup,
+  requested: Int,
+  // The least that aligned classes lose, if the rules ask for more than that.
+  baseline_waste: Int?,
+}
 
 // Where the bytes of all the slabs go.
 pub data Totals {
@@ -87,6 +94,14 @@ pub fn Design.new(requests: Histogram, constraints: Constraints) -> Design {
     result.can_be_carved()
   }
 
+  claim if succeeds {
+    if result.baseline_waste is some(waste) {
+      is_least_waste(waste, requests.bins, constraints.rules.alignment, constraints.budget)
+    } else {
+      constraints.rules.required.size == 0
+    }
+  }
+
   sizes = classes.choose(requests, constraints.rules, constraints.budget)
   table = Lookup.new(sizes, constraints.max_table_bytes)
   usages = rounding.predict(requests.bins, sizes)
@@ -111,7 +126,27 @@ pub fn Design.new(requests: Histogram, constraints: Constraints) -> Design {
     classes: chosen,
     lookup: table,
     requested: requests.bins.sum(bin => bin.count * bin.size),
+    baseline_waste: if constraints.rules.go_beyond_alignment() {
+      least_waste(requests, constraints.rules.alignment, constraints.budget)
+    } else {
+      none
+    },
   }
+}
+
+// Whether a best choice loses that much, when it only has to be aligned and within the budget.
+pub spec fn is_least_waste(waste: Int, bins: [Bin], alignment: Int, budget: Int) -> Bool {
+  alignment >= 1 and any sizes: List<Int> {
+    classes.is_best(sizes, bins, Rules { alignment }, budget)
+      and rounding.bytes_lost(bins, sizes) == waste
+  }
+}
+
+fn least_waste(requests: Histogram, alignment: Int, budget: Int) -> Int {
+  claim if succeeds { is_least_waste(result, requests.bins, alignment, budget) }
+
+  sizes = classes.choose(requests, Rules { alignment }, budget)
+  rounding.predict(requests.bins, sizes).sum(usage => usage.waste)
 }
 
 pub fn Design.sizes(self) -> List<Int> { @classes.map(class => class.size) }

@@ -2,7 +2,7 @@
 import cli
 import io
 import system
-import ./byte_count { ByteCount }
+import ./byte_count { ByteCount, SizeList }
 import ./c_header
 import ./classes
 import ./design { Constraints, Design }
@@ -19,6 +19,7 @@ data Options {
   file: cli.FileOrDash?,
   align: PowerOfTwo = ByteCount { bytes: 16 },  // make every class a multiple of this
   classes: Positive = 32,  // use at most this many classes
+  required: List<SizeList>,  // make these sizes classes, such as 64,4K,32K
   max_size: ByteCount?,  // leave out larger requests, for a page allocator to serve
   page: PowerOfTwo = ByteCount { bytes: 4096 },  // the size of a page
   max_pages: Positive = 16,  // the most pages in a slab, unless one block needs more
@@ -26,12 +27,16 @@ data Options {
   region: ByteCount = ByteCount { bytes: 256 << 20 },  // the most memory to test in
   no_test: Bool,  // skip the test, which writes every byte of every request
   format: Format = :report,  // print a report, or a header for C
-} where align.bytes <= page.bytes, "--align is above --page"
+}
+  where align.bytes <= page.bytes, "--align is above --page",
+    required.all(list => list.sizes.all(size => size > 0 and size % align.bytes == 0)),
+    "each size in --require must be a positive multiple of the alignment"
 
 Options is cli.Cli {
   file as "FILE",
   align as "-a --align BYTES",
   classes as "-n --classes N",
+  required as "--require LIST",
   max_size as "--max-size BYTES",
   page as "--page BYTES",
   max_table as "--max-table BYTES",
@@ -92,8 +97,12 @@ fn make_design(requests: Histogram, options: Options) -> Design {
   // Both are powers of two, and the page is the larger.
   prove options.page.bytes % options.align.bytes == 0
 
+  var required = options.required.flat_map(list => list.sizes)
+  required.sort()
+  required.dedup()
+
   constraints = Constraints {
-    rules: Rules { alignment: options.align.bytes },
+    rules: Rules { alignment: options.align.bytes, required },
     budget: options.classes,
     page_size: options.page.bytes,
     max_pages: options.max_pages,
@@ -149,6 +158,9 @@ fn test_design(plan: Design, requests: Histogram, options: Options) -> Trial {
 
 spec fn is_asked_for(limits: Constraints, options: Options) -> Bool {
   limits.rules.alignment == options.align.bytes
+    and (every size: Int {
+      limits.rules.required.has(size) == any list in options.required { list.sizes.has(size) }
+    })
     and limits.budget == options.classes
     and limits.page_size == options.page.bytes
     and limits.max_pages == options.max_pages

@@ -131,7 +131,7 @@ test "options out of range are refused" with scenarios {
 }
 
 test "the defaults are the documented ones" {
-  options = Options { file: none, max_size: none, no_test: false }
+  options = Options { file: none, required: [], max_size: none, no_test: false }
   expect (options.classes, options.max_pages, options.format) == (32, 16, :report)
   expect [options.align, options.page, options.max_table, options.region].map(size => "{size}")
     == ["16", "4K", "64K", "256M"]
@@ -198,6 +198,7 @@ test "a design that fails its test stops the run with 1" {
   plan.classes[0].usage.waste += 1
   expect test_design(plan, requests, Options {
     file: none,
+    required: [],
     max_size: none,
     no_test: false,
   }) fails Stop { exit_code: 1, .. }
@@ -469,5 +470,125 @@ test "every option in bytes takes a unit" with scenarios {
   with_tool(() => {
     expect run_command("in --align 1K --page 2M --max-size 1G --max-table 1K --region 2M").stdout
       .starts_with("1 class, aligned to 1024, on pages of 2097152\n")
+  })
+}
+
+test "required sizes are classes, with or without requests" with scenarios {
+  input = "8 5200\n24 9100\n40 3300\n48 7600\n72 1900\n96 850\n"
+    + "136 2400\n200 610\n264 420\n520 330\n1032 95\n3000 60\n"
+  expected = """
+    7 classes, aligned to 8, on pages of 4096
+    class  size  requests  rounding  pages/slab  blocks/slab  slabs
+        0    24     14300     83200           2          341     42
+        1    48     10900     26400           4          341     32
+        2    64         0         0           1           64      0
+        3   136      5150    155600           1           30    172
+        4   264      1030     39040           2           31     34
+        5  1032       425    168960          10           39     11
+        6  4096        60     65760           1            1     60
+
+    bytes             predicted  measured    share
+    requested           1984120   1984120   77.88%
+    lost to rounding     538960    538960   21.15%
+    unused in slabs       24632     24632    0.97%
+    all slabs           2547712   2547712  100.00%
+    measured in a region of 2547712 bytes, in 1 round
+    without --require and --max-step, rounding would lose 304240 bytes
+
+    lookup table of 513 bytes: class = table[(size + 7) >> 3]
+      0*4 1*3 2*2 3*9 4*16 5*96 6*383
+
+    """
+  with_tool(() => {
+    expect run_command("-a 8 -n 7 --require 64 --require 4K", input: input)
+      == CommandResult { stdout: expected }
+  })
+}
+
+test "requiring a whole budget of classes scores them" with scenarios {
+  input = "0 2\n24 900\n65 300\n128 40\n520 7\n"
+  expected = """
+    6 classes, aligned to 16, on pages of 4096
+    class  size  requests  rounding  pages/slab  blocks/slab  slabs
+        0    32       902      7264           1          128      8
+        1    64         0         0           1           64      0
+        2   128       340     18900           1           32     11
+        3   256         0         0           1           16      0
+        4   512         0         0           1            8      0
+        5  1024         7      3528           1            4      2
+
+    bytes             predicted  measured    share
+    requested             49860         -   57.97%
+    lost to rounding      29692         -   34.52%
+    unused in slabs        6464         -    7.51%
+    all slabs             86016         -  100.00%
+    not tested
+    without --require and --max-step, rounding would lose 11788 bytes
+
+    lookup table of 33 bytes: class = table[(size + 31) >> 5]
+      0*2 1 2*2 3*4 4*8 5*16
+
+    """
+  with_tool(() => {
+    expect run_command("-n 6 --require 1K,32,128,64,256,512,64 --no-test", input: input)
+      == CommandResult { stdout: expected }
+  })
+}
+
+test "a class with no requests has a slab size, which needn't fit in the region" with scenarios {
+  input = "48 100\n"
+  expected = """
+    6 classes, aligned to 16, on pages of 4096
+    class   size  requests  rounding  pages/slab  blocks/slab  slabs
+        0     48       100         0           1           85      2
+        1    896         0         0           1            4      0
+        2   1376         0         0           3            8      0
+        3   2064         0         0           3            5      0
+        4   6160         0         0           2            1      0
+        5  32768         0         0           8            1      0
+
+    bytes             predicted  measured    share
+    requested              4800      4800   58.59%
+    lost to rounding          0         0    0.00%
+    unused in slabs        3392      3392   41.41%
+    all slabs              8192      8192  100.00%
+    measured in a region of 8192 bytes, in 1 round
+    without --require and --max-step, rounding would lose 0 bytes
+
+    lookup table of 2049 bytes: class = table[(size + 15) >> 4]
+      0*4 1*53 2*30 3*43 4*256 5*1663
+
+    """
+  with_tool(() => {
+    expect run_command("--require 896,1376,2064,6160,32K --max-pages 3 --region 8K", input: input)
+      == CommandResult { stdout: expected }
+  })
+}
+
+test "a required size that isn't a positive multiple of the alignment is refused" with scenarios {
+  with_tool(() => {
+    for list in ["64,100", "0", "-16", "64,", "x", "1.0001K", "64 --require 8", "64 -a 128"] {
+      result = run_command("--require {list}", input: "24 10\n")
+      expect result.exit_code == 2 and result.stdout == "" and result.stderr.contains("--require")
+    }
+  })
+}
+
+test "required classes count against the budget and the limits" with scenarios {
+  with_tool(() => {
+    expect run_command("in -n 2 --require 32,64,32")
+      == refused("at least 3 classes are needed: raise --classes")
+    expect run_command("in --require 2M")
+      == refused("the lookup table would take 131073 bytes: set --max-size, or raise --max-table")
+    expect run_command("in -a 1 --require {Int.max_value()}")
+      == refused("the largest class times the number of requests is above 2^60")
+  })
+}
+
+test "the loss without the options is given even if its table would be too large" with scenarios {
+  with_tool(() => {
+    expect run_command("-n 2 --max-table 9", input: "16\n4096\n").exit_code == 2
+    expect run_command("-n 2 --max-table 9 --require 2K", input: "16\n4096\n").stdout
+      .contains("round\nwithout --require and --max-step, rounding would lose 0 bytes\n")
   })
 }

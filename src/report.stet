@@ -5,7 +5,8 @@ import ./lookup { Lookup }
 import ./trial { Trial }
 
 pub fn of(plan: Design, tested: Trial?) -> Text {
-  [classes(plan), totals(plan.predicted(), tested), lookup_table(plan.lookup)].join("\n")
+  summary = totals(plan.predicted(), tested) + baseline(plan)
+  [classes(plan), summary, lookup_table(plan.lookup)].join("\n")
 }
 
 fn classes(plan: Design) -> Text {
@@ -47,6 +48,11 @@ fn totals(predicted: Totals, tested: Trial?) -> Text {
 fn verdict(tested: Trial?) -> Text {
   done = tested else return "not tested"
   "measured in a region of {done.region_bytes} bytes, in {counted(done.rounds, "round", "rounds")}"
+}
+
+fn baseline(plan: Design) -> Text {
+  waste = plan.baseline_waste else return ""
+  "without --require and --max-step, rounding would lose {waste} bytes\n"
 }
 
 fn amounts(bytes: Totals) -> [Int; 4] {

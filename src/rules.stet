@@ -20,6 +20,9 @@ pub spec fn Rules.may_follow(self, previous: Int, class: Int) -> Bool {
   every size in @required { size <= previous or size >= class }
 }
 
+// Whether the rules ask for more than aligned classes.
+pub fn Rules.go_beyond_alignment(self) -> Bool { not @required.is_empty() }
+
 // The smallest class that could hold `size`. Even an empty request needs an address of its own.
 pub fn Rules.need(self, size: Int) -> Int { max(size, 1).round_up(@alignment) }
 
