@@ -1,4 +1,5 @@
 import random
+import ./percent { Percent }
 import ./samples { histogram_of, random_histogram }
 
 fn aligned(alignment: Int) -> Rules { Rules { alignment } }
@@ -124,6 +125,17 @@ test "the check turns down the best of a smaller budget" {
 }
 
 fn plain_meets(classes: [Int], rules: Rules) -> Bool {
+  if rules.max_step is some(bound) {
+    if classes[0] != rules.alignment { return false }
+
+    for at in 1..classes.size {
+      step = classes[at] - classes[at - 1]
+      if step > rules.alignment and step * 10_000 > classes[at - 1] * bound.hundredths {
+        return false
+      }
+    }
+  }
+
   rules.required.all(size => classes.has(size))
 }
 
@@ -143,13 +155,23 @@ fn expect_best(requests: Histogram, rules: Rules, best: [Int?]) {
   }
 }
 
+// The round percentages make steps that are just at the bound.
+fn random_step(edit rng: random.Rng) -> Percent? {
+  if rng.below(4) == 0 { return none }
+
+  Percent {
+    hundredths: [0, 1250, 2500, 5000, 10_000, rng.below(10_001), rng.below(10_001)][rng.below(7)],
+  }
+}
+
 // The requests and the required sizes are below the largest of the subsets' sizes.
 test "no subset that meets the rules does better, or as well with fewer classes" (seed: u32) {
   var rng = random.new(seed)
   alignment = [1, 4][rng.below(2)]
   requests = random_histogram(seed, 1 + rng.below(8), 9 * alignment + 1, [2, 1000][rng.below(2)])
   sizes = List.filled_by(10, i => alignment * (i + 1))
-  rules = Rules { alignment, required: sizes[..9].filter(_ => rng.below(5) == 0) }
+  required = sizes[..9].filter(_ => rng.below(5) == 0)
+  rules = Rules { alignment, required, max_step: random_step(edit rng) }
   var best: List<Int?> = List.filled(11, none)
   for subset in 1..1 << 10 {
     classes = sizes.filter(class => (subset >> (class / alignment - 1)) & 1 == 1)
@@ -168,4 +190,51 @@ test "many required classes fit with the largest sums, and count toward their li
   expect choose(requests, Rules { alignment: 1, required }, 100) == required
   expect choose(requests, Rules { alignment: 1, required }, 101) == [1] + required
   expect choose(requests, Rules { alignment: 1, required: [1025] }, 9) fails TooManyBytes {}
+}
+
+// The textbook table again, over every aligned size up to `count` of them. Returns the least that
+// just 0, 1, 2… classes lose.
+fn plain_best(bins: [Bin], rules: Rules, count: Int) -> List<Int?> {
+  var runs = List<(Int, Int, Int)>()
+  for end in 1..=count {
+    for start in 0..end {
+      (low, high) = (start * rules.alignment, end * rules.alignment)
+      if rules.required.any(size => low < size < high) { continue }
+      if rules.max_step is some(bound)
+          and end > start + 1
+          and (high - low) * 10_000 > low * bound.hundredths {
+        continue
+      }
+
+      served = bins.filter(bin => low < max(bin.size, 1) <= high)
+      runs.push((start, end, served.sum(bin => bin.count * (high - bin.size))))
+    }
+  }
+
+  highest = max(bins.map(bin => bin.size).max() else 0, rules.required.max() else 1)
+  var best: List<Int?> = [none], row: List<Int?> = List.filled(count + 1, none)
+  row[0] = 0
+  for _ in 0..count {
+    var next: List<Int?> = List.filled(count + 1, none)
+    for (start, end, waste) in runs {
+      total = (row[start] else continue) + waste
+      next[end] = min(next[end] else total, total)
+    }
+
+    row = next
+    best.push(row[highest.ceil_div(rules.alignment)..].filter_map(waste => waste).min())
+  }
+
+  best
+}
+
+test "with rules, every budget agrees with a table over every aligned size" (seed: u32) {
+  var rng = random.new(seed)
+  alignment = [1, 8][rng.below(2)]
+  counts = [1, 4, 1000, 1 << 45][rng.below(4)]
+  requests = random_histogram(seed, 1 + rng.below(40), 48 * alignment + 1, counts)
+  odds = [8, 40, 1000][rng.below(3)]
+  required = List.filled_by(48, i => alignment * (i + 1)).filter(_ => rng.below(odds) == 0)
+  rules = Rules { alignment, required, max_step: random_step(edit rng) }
+  expect_best(requests, rules, plain_best(requests.bins, rules, 50))
 }

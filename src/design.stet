@@ -98,7 +98,7 @@ pub fn Design.new(requests: Histogram, constraints: Constraints) -> Design {
     if result.baseline_waste is some(waste) {
       is_least_waste(waste, requests.bins, constraints.rules.alignment, constraints.budget)
     } else {
-      constraints.rules.required.size == 0
+      constraints.rules.required.size == 0 and constraints.rules.max_step is none
     }
   }
 

@@ -1,9 +1,12 @@
 // What the classes have to be like, whatever the budget is and however many requests each serves.
+import ./percent { Percent }
 import ./rounding
 
 pub data Rules {
   alignment: Int,
   required: List<Int> = [],  // Sizes that must be classes.
+  // How far above the one before a class may be, if that's more than the alignment.
+  max_step: Percent? = none,
 }
   where alignment >= 1
     and rounding.is_ascending(required)
@@ -12,16 +15,26 @@ pub data Rules {
 // Whether the classes, in any order, meet the rules.
 pub spec fn Rules.are_met_by(self, classes: [Int]) -> Bool {
   (every class in classes { class > 0 and class % @alignment == 0 })
-    and every size in @required { classes.has(size) }
+    and (every size in @required { classes.has(size) })
+    and every class in classes {
+      @is_small_step(0, class)
+        or any lower in classes { lower < class and @is_small_step(lower, class) }
+    }
+}
+
+// The first class steps up from 0, so with a bound it has to be the alignment.
+pub spec fn Rules.is_small_step(self, previous: Int, class: Int) -> Bool {
+  bound = @max_step else return true
+  class - previous <= @alignment or (class - previous) * 10_000 <= previous * bound.hundredths
 }
 
 // Whether `class` may come straight after `previous`, which is 0 for the first class.
 pub spec fn Rules.may_follow(self, previous: Int, class: Int) -> Bool {
-  every size in @required { size <= previous or size >= class }
+  @is_small_step(previous, class) and every size in @required { size <= previous or size >= class }
 }
 
 // Whether the rules ask for more than aligned classes.
-pub fn Rules.go_beyond_alignment(self) -> Bool { not @required.is_empty() }
+pub fn Rules.go_beyond_alignment(self) -> Bool { not @required.is_empty() or @max_step is not none }
 
 // The smallest class that could hold `size`. Even an empty request needs an address of its own.
 pub fn Rules.need(self, size: Int) -> Int { max(size, 1).round_up(@alignment) }
@@ -32,12 +45,19 @@ pub fn Rules.last_class(self, largest: Int) -> Int { max(@need(largest), @requir
 // The largest class, up to `last`, that may come straight after `previous`.
 pub fn Rules.reach(self, previous: Int, last: Int) -> Int {
   next_required = @required.get(@required.partition_point(size => size <= previous))
-  min(next_required else last, last)
+  farthest = min(next_required else last, last)
+  bound = @max_step else return farthest
+  step = max(bound.of(previous) / @alignment, 1) * @alignment
+  previous + min(step, farthest - previous)
 }
 
 // The smallest budget that would do. It's met by making every class as large as it may be.
 pub fn Rules.fewest_classes(self, largest: Int) -> Int {
   last = @last_class(largest)
+
+  // Any other bound lets the steps grow, so the loop takes at most a few hundred thousand.
+  if @max_step is some(bound) and bound.hundredths == 0 { return last / @alignment }
+
   var class = 0, count = 0
   while class < last {
     class = @reach(class, last)
@@ -54,7 +74,31 @@ pub fn Rules.candidates(self, take needs: List<Int>) -> List<Int> {
   sizes.extend(@required)
   sizes.sort()
   sizes.dedup()
-  sizes
+  if @max_step is some(bound) { with_steps_below(sizes, bound, @alignment) } else { sizes }
+}
+
+// Adds the lowest class that can step up to each size, and the lowest that can step up to that, and
+// so on. It merges from the top down, in which order the added sizes come too.
+fn with_steps_below(sizes: [Int], bound: Percent, alignment: Int) -> List<Int> {
+  var merged = List<Int>(), left = sizes.size, stepped = 0
+  loop {
+    given = if left > 0 { sizes[left - 1] } else { 0 }
+    below = if merged.get(stepped) is some(size) {
+      min(size - alignment, bound.base_for(size).round_up(alignment))
+    } else {
+      0
+    }
+
+    next = max(given, below)
+    if next == 0 { break }
+
+    if next == given { left -= 1 }
+    if next == below { stepped += 1 }
+    if merged.last() != next { merged.push(next) }
+  }
+
+  merged.reverse()
+  merged
 }
 
 // Whether the classes ascend, meet the rules and hold a request for `largest` bytes.
