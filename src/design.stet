@@ -64,6 +64,25 @@ pub spec fn Design.can_be_carved(self) -> Bool {
     }
 }
 
+// The table would be above its limit whichever classes were chosen, even with the fewest that the
+// rules allow.
+pub data TableTooLong { bytes: i128, may_be_more: Bool, fewest_classes: Int }
+
+// With a bound on the steps, the first class is the alignment, so the table has an entry for every
+// aligned size up to the last class. The search may try as many, so this has to come before it.
+fn check_table_length(requests: Histogram, constraints: Constraints) {
+  rules = constraints.rules
+  if rules.max_step is none { return }
+
+  fewest_classes = rules.fewest_classes(requests.largest())
+  entries = i128(rules.last_class(requests.largest()) / rules.alignment) + 1
+  width = lookup.entry_bytes(fewest_classes)
+  if entries * width > constraints.max_table_bytes {
+    may_be_more = lookup.entry_bytes(constraints.budget) > width
+    fail TableTooLong { bytes: entries * width, may_be_more, fewest_classes }
+  }
+}
+
 pub fn Design.new(requests: Histogram, constraints: Constraints) -> Design {
   claim if succeeds {
     classes.is_best(result.sizes(), requests.bins, constraints.rules, constraints.budget)
@@ -102,6 +121,7 @@ pub fn Design.new(requests: Histogram, constraints: Constraints) -> Design {
     }
   }
 
+  check_table_length(requests, constraints)
   sizes = classes.choose(requests, constraints.rules, constraints.budget)
   table = Lookup.new(sizes, constraints.max_table_bytes)
   usages = rounding.predict(requests.bins, sizes)

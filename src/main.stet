@@ -8,6 +8,7 @@ import ./classes
 import ./design { Constraints, Design }
 import ./histogram { BadLine, Histogram }
 import ./lookup
+import ./percent { Percent }
 import ./region
 import ./report
 import ./rules { Rules }
@@ -20,6 +21,7 @@ data Options {
   align: PowerOfTwo = ByteCount { bytes: 16 },  // make every class a multiple of this
   classes: Positive = 32,  // use at most this many classes
   required: List<SizeList>,  // make these sizes classes, such as 64,4K,32K
+  max_step: Percent?,  // put each class at most this far above the one before, such as 12.5
   max_size: ByteCount?,  // leave out larger requests, for a page allocator to serve
   page: PowerOfTwo = ByteCount { bytes: 4096 },  // the size of a page
   max_pages: Positive = 16,  // the most pages in a slab, unless one block needs more
@@ -37,6 +39,7 @@ Options is cli.Cli {
   align as "-a --align BYTES",
   classes as "-n --classes N",
   required as "--require LIST",
+  max_step as "--max-step PERCENT",
   max_size as "--max-size BYTES",
   page as "--page BYTES",
   max_table as "--max-table BYTES",
@@ -102,7 +105,7 @@ fn make_design(requests: Histogram, options: Options) -> Design {
   required.dedup()
 
   constraints = Constraints {
-    rules: Rules { alignment: options.align.bytes, required },
+    rules: Rules { alignment: options.align.bytes, required, max_step: options.max_step },
     budget: options.classes,
     page_size: options.page.bytes,
     max_pages: options.max_pages,
@@ -112,12 +115,25 @@ fn make_design(requests: Histogram, options: Options) -> Design {
 
   Design.new(requests, constraints) catch e {
     fail refusal(match e {
-      classes.OverBudget(budget) => "at least {budget.needed} classes are needed: raise --classes"
+      classes.OverBudget(budget) => over_budget(budget.needed)
       classes.TooManyBytes(_) => "the largest class times the number of requests is above 2^60"
-      lookup.TooLarge(table) =>
-        "the lookup table would take {table.bytes} bytes: set --max-size, or raise --max-table"
+      lookup.TooLarge(table) => over_table("{table.bytes} bytes")
+      design.TableTooLong(table) => {
+        // If the budget is too small as well, the user needs to know both.
+        if table.fewest_classes > options.classes {
+          Log.line("sizeclass: {system.unquoted_line(over_budget(table.fewest_classes))}")
+        }
+
+        over_table("{table.bytes} bytes{if table.may_be_more { " or more" } else { "" }}")
+      }
     })
   }
+}
+
+fn over_budget(needed: Int) -> Text { "at least {needed} classes are needed: raise --classes" }
+
+fn over_table(size: Str) -> Text {
+  "the lookup table would take {size}: set --max-size, or raise --max-table"
 }
 
 // A test is long if it has more than either of these.
@@ -161,6 +177,7 @@ spec fn is_asked_for(limits: Constraints, options: Options) -> Bool {
     and (every size: Int {
       limits.rules.required.has(size) == any list in options.required { list.sizes.has(size) }
     })
+    and limits.rules.max_step == options.max_step
     and limits.budget == options.classes
     and limits.page_size == options.page.bytes
     and limits.max_pages == options.max_pages

@@ -131,7 +131,7 @@ test "options out of range are refused" with scenarios {
 }
 
 test "the defaults are the documented ones" {
-  options = Options { file: none, required: [], max_size: none, no_test: false }
+  options = Options { file: none, required: [], max_step: none, max_size: none, no_test: false }
   expect (options.classes, options.max_pages, options.format) == (32, 16, :report)
   expect [options.align, options.page, options.max_table, options.region].map(size => "{size}")
     == ["16", "4K", "64K", "256M"]
@@ -199,6 +199,7 @@ test "a design that fails its test stops the run with 1" {
   expect test_design(plan, requests, Options {
     file: none,
     required: [],
+    max_step: none,
     max_size: none,
     no_test: false,
   }) fails Stop { exit_code: 1, .. }
@@ -590,5 +591,173 @@ test "the loss without the options is given even if its table would be too large
     expect run_command("-n 2 --max-table 9", input: "16\n4096\n").exit_code == 2
     expect run_command("-n 2 --max-table 9 --require 2K", input: "16\n4096\n").stdout
       .contains("round\nwithout --require and --max-step, rounding would lose 0 bytes\n")
+  })
+}
+
+test "a bound on the steps adds classes between the requests" with scenarios {
+  input = "10 100\n40 500\n70 30\n380 20\n"
+  expected = """
+    6 classes, aligned to 16, on pages of 4096
+    class  size  requests  rounding  pages/slab  blocks/slab  slabs
+        0    16       100       600           1          256      1
+        1    32         0         0           1          128      0
+        2    48       500      4000           1           85      6
+        3    96        30       780           1           42      1
+        4   192         0         0           1           21      0
+        5   384        20        80           1           10      2
+
+    bytes             predicted  measured    share
+    requested             30700     30700   74.95%
+    lost to rounding       5460      5460   13.33%
+    unused in slabs        4800      4800   11.72%
+    all slabs             40960     40960  100.00%
+    measured in a region of 40960 bytes, in 1 round
+    without --require and --max-step, rounding would lose 4980 bytes
+
+    lookup table of 25 bytes: class = table[(size + 15) >> 4]
+      0*2 1 2 3*3 4*6 5*12
+
+    """
+  with_tool(() => {
+    expect run_command("-n 6 --max-step 100", input: input) == CommandResult { stdout: expected }
+  })
+}
+
+test "both options go into a header, which stays within --max-size" with scenarios {
+  input = "100 50\n1000 3\n1101 9\n"
+  expected = """
+    /* Written by sizeclass. Rounding loses 1472 bytes, on top of 8000 requested. */
+    #ifndef SIZE_CLASSES_H
+    #define SIZE_CLASSES_H
+
+    #include <stdint.h>
+
+    #define SIZE_CLASS_COUNT 17
+    #define SIZE_CLASS_MAX 1100
+    #define SIZE_CLASS_ALIGNMENT 64
+    #define SIZE_CLASS_PAGE 4096
+
+    static const uint64_t size_class_bytes[17] = \{
+      64, 128, 192, 256, 320, 384, 448, 512, 576, 640, 704, 768, 832, 896, 960, 1024,
+      1152,
+    };
+
+    static const uint64_t size_class_pages[17] = \{
+      1, 1, 1, 1, 1, 1, 1, 1, 1, 1, 2, 1, 2, 1, 1, 1,
+      2,
+    };
+
+    static const uint8_t size_class_table[19] = \{
+      0, 0, 1, 2, 3, 4, 5, 6, 7, 8, 9, 10, 11, 12, 13, 14,
+      15, 16, 16,
+    };
+
+    /* Returns the smallest class that holds size, which must be at most SIZE_CLASS_MAX. */
+    static inline unsigned size_class_of(uint64_t size) \{
+      return size_class_table[(size + 63) >> 6];
+    }
+
+    #endif
+
+    """
+  with_tool(() => {
+    expect run_command(
+      "-a 64 -n 18 --max-step 12.5 --require 1152 --max-size 1100 --format c",
+      input: input,
+    )
+      == CommandResult {
+        stdout: expected,
+        stderr: "sizeclass: requests left out by --max-size: 9\n",
+      }
+  })
+}
+
+test "a bound that isn't a percentage is refused" with scenarios {
+  with_tool(() => {
+    for bound in ["100.01", "-1", "12.345", "25%", "x"] {
+      result = run_command("in --max-step {bound}")
+      expect result.exit_code == 2 and result.stdout == "" and result.stderr.contains("--max-step")
+    }
+  })
+}
+
+test "a budget that's too small is refused with the smallest that would do" with scenarios {
+  (options, input) = ("--max-step 25 --require 32K", "24 10\n6513 1\n")
+  with_tool(() => {
+    expect run_command("-n 33 {options}", input: input)
+      == refused("at least 34 classes are needed: raise --classes")
+    expect run_command("-n 34 {options}", input: input).stdout.starts_with("34 classes")
+  })
+}
+
+fn refused_for_table(size: Str) -> CommandResult {
+  refused("the lookup table would take {size}: set --max-size, or raise --max-table")
+}
+
+test "with a bound on the steps, a huge size is refused for its table at once" with scenarios {
+  huge = "24 10\n1000000000000 1\n"
+  with_tool(() => {
+    expect run_command("-n 200 --max-step 25", input: huge)
+      == refused_for_table("62500000001 bytes")
+    expect run_command("-n 257 --max-step 25", input: huge)
+      == refused_for_table("62500000001 bytes or more")
+
+    most = Int.max_value()
+    expect run_command("in -a 1 -n {most} --max-step 0 --require {most}")
+      == refused_for_table("36893488147419103232 bytes")
+
+    both = run_command("--max-step 0", input: huge)
+    expect both == CommandResult {
+      exit_code: 2,
+      stderr: "sizeclass: at least 62500000000 classes are needed: raise --classes\n"
+        + refused_for_table("250000000004 bytes").stderr,
+    }
+  })
+}
+
+test "with a bound on the steps, the table's limit goes by the classes that are chosen"
+    with scenarios {
+  every_size = List.filled_by(300, at => "{at + 1}\n").join("")
+  options = "-a 1 --max-step 100 --no-test"
+  with_tool(() => {
+    expect run_command("{options} -n 300 --max-table 301", input: "300").exit_code == 0
+    expect run_command("{options} --max-table 300", input: "300") == refused_for_table("301 bytes")
+    expect run_command("{options} -n 300 --max-table 301", input: every_size)
+      == refused_for_table("602 bytes")
+  })
+}
+
+// classes.tests checks that the classes are the best.
+test "with both options, the numbers agree with a plain model, and no size loses too much" (
+  seed: u32,
+) with scenarios {
+  var rng = random.new(seed), requests = List<Int>(), input = ""
+  for _ in 0..=rng.below(20) {
+    (size, count) = (rng.below(400), 1 + rng.below(20))
+    requests.grow_by(count, size)
+    input.add("{size} {count}\n")
+  }
+
+  (alignment, percent, max_pages) = (4 << rng.below(4), 25 + rng.below(76), 1 + rng.below(8))
+  required = List.filled_by(3, _ => alignment * (1 + rng.below(500 / alignment)))
+  common = "-a {alignment} -n {28 + rng.below(4)} --page 32 --max-pages {max_pages}"
+  options = "--max-step {percent} --require {required[0]},{required[1]} --require {required[2]}"
+  with_tool(() => {
+    printed = run_command("{common} {options}", input: input).stdout
+    rows = numbers_in(part_of(printed, "slabs\n", "\n\n"))
+    sizes = rows.map(row => row[1])
+    model = plain.design(requests, sizes, 32, max_pages)
+    expect rows == model.rows and required.all(size => sizes.has(size))
+    expect numbers_in(part_of(printed, "share\n", "measured"))
+      == model.totals.map(bytes => List.filled(2, bytes))
+    expect expand_runs(part_of(printed, ">> {model.shift}]", "\n\n")) == model.table
+
+    for size in 0..=sizes[sizes.size - 1] {
+      lost = sizes[model.table[size.ceil_div(alignment)]] - size
+      expect 0 <= lost <= max(alignment, size * percent / 100)
+    }
+
+    baseline = numbers_in(part_of(run_command(common, input: input).stdout, "lost to", "\n"))[0][0]
+    expect printed.contains("rounding would lose {baseline} bytes\n\nlookup")
   })
 }
