@@ -5,8 +5,8 @@
 // least is handed out.
 //
 // The usual table has a row for each number of classes. This one has a single row: it ignores the
-// budget and charges a price for each class, and a binary search finds the price at which the
-// budget is met (Lagrangian relaxation). That takes at most 62 linear passes, whatever the budget.
+// budget and charges a price for each class, and then looks for the price at which the budget is
+// met (Lagrangian relaxation). Each price takes one linear pass, whatever the budget.
 
 // A histogram, in the form that the search works on.
 pub data Demand {
@@ -29,7 +29,7 @@ pub data Proposal { classes: List<Int>, table: Table }
 pub fn propose(demand: Demand, budget: Int) -> Proposal {
   require budget >= 1
 
-  price = lowest_price_within(demand, budget)
+  price = price_for(demand, budget)
   table = fill_table(demand, price)
   var cuts = table.cuts()
 
@@ -43,28 +43,42 @@ pub fn propose(demand: Demand, budget: Int) -> Proposal {
   Proposal { classes: cuts[1..].map(end => demand.sizes[end - 1]), table }
 }
 
-// The price is never 0, so that the table also shows that fewer classes would lose more.
-fn lowest_price_within(demand: Demand, budget: Int) -> Int {
+// The best choice at some price.
+data Sample { price: Int, classes: Int, handed_out: Int }
+
+fn sample_at(demand: Demand, price: Int) -> Sample {
+  table = fill_table(demand, price)
+  classes = table.cuts().size - 1
+  Sample { price, classes, handed_out: Int(table.costs[demand.sizes.size] - i128(price) * classes) }
+}
+
+// Returns a price that gives just `budget` classes, or else the lowest that gives fewer. It's never
+// 0, so that the table also shows that fewer classes would lose more.
+fn price_for(demand: Demand, budget: Int) -> Int {
+  var cheap = sample_at(demand, 1)
+  if cheap.classes <= budget { return 1 }
+
   // An extra class can't save as much as it costs to give every request the largest one.
   count = demand.sizes.size
-  var low = 1, high = demand.sizes[count - 1] * demand.before[count]
-  while low < high {
-    middle = low + (high - low) / 2
-    if fill_table(demand, middle).cuts().size - 1 <= budget {
-      high = middle
-    } else {
-      low = middle + 1
-    }
+  var dear = sample_at(demand, demand.sizes[count - 1] * demand.before[count])
+
+  // At the price where the two would cost the same, any better choice lies between them. That
+  // takes far fewer passes than halving the range of prices.
+  while dear.classes < budget and dear.price - cheap.price > 1 {
+    even = (dear.handed_out - cheap.handed_out).ceil_div(cheap.classes - dear.classes)
+    next = sample_at(demand, min(even, dear.price - 1))
+    if next.classes <= budget { dear = next } else { cheap = next }
   }
 
-  low
+  dear.price
 }
 
 pub fn Demand.allows(self, start: Int, end: Int) -> Bool { @sizes[end - 1] <= @limits[start] }
 
 // The cost of the first `end` sizes if the last run starts at `start`, without its price.
 pub fn Demand.cost(self, costs: [i128], start: Int, end: Int) -> i128 {
-  costs[start] + i128(@sizes[end - 1]) * (@before[end] - @before[start])
+  handed_out = @sizes[end - 1] * (@before[end] - @before[start])
+  costs[start] + handed_out
 }
 
 // Each start's cost is a line in the last class's size, and both the slopes and the sizes come in
