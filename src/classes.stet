@@ -4,7 +4,7 @@ part proofs/classes
 import ./evidence
 import ./histogram { Bin, Histogram, max_amount }
 import ./rounding { bytes_lost, smallest_fit }
-import ./rules { Rules }
+import ./rules { Rules, counts_one_more, multiples_are_apart, next_class_follows }
 import ./search { Demand, Proposal, Table }
 
 // The search's sums wouldn't fit in an Int.
@@ -37,12 +37,9 @@ pub fn choose(requests: Histogram, rules: Rules, budget: Int) -> List<Int> {
     rounding.ascends(result) and is_best(result, requests.bins, rules, budget)
   }
 
-  // The budget is refused only if nothing that's within it, or within a smaller one than is asked
-  // for, would do.
+  // The budget is refused only if no choice is within it, or within any below the one that's named.
   claim if fails OverBudget(refusal) {
-    refusal.needed > budget and every rival: List<Int> {
-      not is_allowed(rival, requests.bins, rules, refusal.needed - 1)
-    }
+    refusal.needed > budget and rules.take_at_least(refusal.needed, requests.largest())
   }
 
   claim if not (fails OverBudget(_)) {
@@ -93,8 +90,31 @@ fn is_confirmed(
     return false
   }
 
-  unavoidable = bins.sum(bin => bin.count * (rules.need(bin.size) - bin.size))
-  classes.size == budget or waste == unavoidable
+  prove every rival: List<Int> {
+    if is_allowed(rival, bins, rules, budget) {
+      waste + table.price * classes.size <= bytes_lost(bins, rival) + table.price * rival.size
+        and least_loss(bins, rules.alignment) <= bytes_lost(bins, rival)
+    }
+  } by {
+    last = demand.sizes[demand.sizes.size - 1]
+    no_rival_beats_table(demand, table, bins, rules, requests.largest(), last, rival)
+    no_rival_loses_less(bins, rules, budget, rival)
+  }
+
+  classes.size == budget or waste == unavoidable_waste(bins, rules)
+}
+
+fn unavoidable_waste(bins: [Bin], rules: Rules) -> Int {
+  claim result == least_loss(bins, rules.alignment)
+
+  var waste = 0
+  for at, bin in bins {
+    invariant waste == least_loss(bins[..at], rules.alignment)
+
+    waste += bin.count * (rules.need(bin.size) - bin.size)
+  }
+
+  waste
 }
 
 fn demand_of(requests: Histogram, rules: Rules) -> Demand {
@@ -103,17 +123,35 @@ fn demand_of(requests: Histogram, rules: Rules) -> Demand {
   bins = requests.bins
   last = rules.last_class(requests.largest())
   sizes = rules.candidates(bins.map(bin => rules.need(bin.size)))
-  var before: List<Int> = [0], held = 0, next = 0
-  for size in sizes {
-    while next < bins.size and bins[next].size <= size {
+  if not (sizes.is_sorted()
+      and sizes.last() == last
+      and sizes.all(size => size > 0 and size % rules.alignment == 0)) {
+    panic("the sizes to try are misaligned, or don't ascend to the last class")
+  }
+
+  // A rival's class needn't be one of these sizes. So a run's requests and its limit both allow for
+  // the class before it being the highest that's below the run.
+  var before = List<Int>(), held = 0, next = 0
+  for at, size in sizes {
+    invariant 0 <= next <= bins.size and held == bins[..next].sum(bin => bin.count)
+    invariant next == 0
+      or (at > 0 and max(bins[next - 1].size, 1) <= sizes[at - 1] - rules.alignment)
+    invariant before.size == at
+      and every i in 0..at { before[i] == held_by(bins, sizes[i] - rules.alignment) }
+
+    while next < bins.size and max(bins[next].size, 1) <= size - rules.alignment {
+      invariant 0 <= next <= bins.size and held == bins[..next].sum(bin => bin.count)
+      invariant next == 0 or max(bins[next - 1].size, 1) <= size - rules.alignment
+
       held += bins[next].count
       next += 1
     }
 
+    proof holds_just_the_first(bins, size - rules.alignment, next)
     before.push(held)
   }
 
-  // A rival's class may lie anywhere below a run's first size, so the limit allows for the highest.
+  before.push(requests.requests)
   limits = sizes.map(size => rules.reach(size - rules.alignment, last))
   Demand { sizes, before, limits }
 }

@@ -1,4 +1,6 @@
 // Puts a whole design together.
+part proofs/design
+
 import ./classes
 import ./histogram { Bin, Histogram }
 import ./lookup { Lookup }
@@ -64,6 +66,23 @@ pub spec fn Design.can_be_carved(self) -> Bool {
     }
 }
 
+// Whether the first class is the alignment, and each step is at most that or the percentage.
+pub spec fn steps_are_within(sizes: [Int], alignment: Int, hundredths: Int) -> Bool {
+  sizes.first() == alignment and every at in 1..sizes.size {
+    step = sizes[at] - sizes[at - 1]
+    step <= alignment or step * 10_000 <= sizes[at - 1] * hundredths
+  }
+}
+
+// Whether every request that has a class, seen or not, loses at most the alignment or the
+// percentage of its own size.
+pub spec fn no_size_loses_more(sizes: [Int], alignment: Int, hundredths: Int) -> Bool {
+  every size: Int {
+    lost = rounding.smallest_fit(sizes, size) - size
+    size < 0 or lost <= alignment or lost * 10_000 <= size * hundredths
+  }
+}
+
 // The table would be above its limit whichever classes were chosen, even with the fewest that the
 // rules allow.
 pub data TableTooLong { bytes: i128, may_be_more: Bool, fewest_classes: Int }
@@ -86,6 +105,25 @@ fn check_table_length(requests: Histogram, constraints: Constraints) {
 pub fn Design.new(requests: Histogram, constraints: Constraints) -> Design {
   claim if succeeds {
     classes.is_best(result.sizes(), requests.bins, constraints.rules, constraints.budget)
+  }
+
+  claim if succeeds {
+    every size in constraints.rules.required { result.sizes().has(size) }
+  }
+
+  claim if succeeds and constraints.rules.max_step is some(bound) {
+    steps_are_within(result.sizes(), constraints.rules.alignment, bound.hundredths)
+      and no_size_loses_more(result.sizes(), constraints.rules.alignment, bound.hundredths)
+  }
+
+  // The budget is refused only if no choice is within it, or within any below the one that's named.
+  claim if fails classes.OverBudget(refusal) {
+    refusal.needed > constraints.budget
+      and constraints.rules.take_at_least(refusal.needed, requests.largest())
+  }
+
+  claim if fails TableTooLong(table) {
+    constraints.rules.take_at_least(table.fewest_classes, requests.largest())
   }
 
   claim if succeeds {
@@ -123,6 +161,7 @@ pub fn Design.new(requests: Histogram, constraints: Constraints) -> Design {
 
   check_table_length(requests, constraints)
   sizes = classes.choose(requests, constraints.rules, constraints.budget)
+  proof steps_are_bounded(constraints.rules, sizes)
   table = Lookup.new(sizes, constraints.max_table_bytes)
   usages = rounding.predict(requests.bins, sizes)
   var chosen = List<Class>()
@@ -164,8 +203,11 @@ pub spec fn is_least_waste(waste: Int, bins: [Bin], alignment: Int, budget: Int)
 
 fn least_waste(requests: Histogram, alignment: Int, budget: Int) -> Int {
   claim if succeeds { is_least_waste(result, requests.bins, alignment, budget) }
+  claim never (fails classes.OverBudget(_))
 
-  sizes = classes.choose(requests, Rules { alignment }, budget)
+  rules = Rules { alignment }
+  proof one_class_will_do(rules, requests.largest())
+  sizes = classes.choose(requests, rules, budget)
   rounding.predict(requests.bins, sizes).sum(usage => usage.waste)
 }
 

@@ -57,11 +57,15 @@ pub spec fn beats(demand: Demand, table: Table, start: Int, end: Int) -> Bool {
 // As `end` grows, later starts only gain on earlier ones. So it's enough to compare each entry with
 // the starts that lie between those of its two neighbors.
 pub fn holds_up(demand: Demand, table: Table) -> Bool {
-  proved require is_in_order(demand)
   claim if result { is_unbeaten(demand, table) }
 
   size = demand.sizes.size + 1
   if demand.before.size != size or table.costs.size != size or table.starts.size != size {
+    return false
+  }
+
+  if demand.limits.size != demand.sizes.size { return false }
+  if not (demand.sizes.is_sorted() and demand.before.is_sorted() and demand.limits.is_sorted()) {
     return false
   }
 

@@ -24,6 +24,7 @@ pub Percent is FromText {
 // That share of `amount`, rounded down.
 pub fn Percent.of(self, amount: Int) -> Int {
   require amount >= 0
+  claim result * 10_000 <= amount * @hundredths < (result + 1) * 10_000
 
   amount.mul_div(@hundredths, 10_000, :floor) else never
 }

@@ -1,6 +1,8 @@
 // What the classes have to be like, whatever the budget is and however many requests each serves.
+part proofs/rules
+
 import ./percent { Percent }
-import ./rounding
+import ./rounding { smallest_fit }
 
 pub data Rules {
   alignment: Int,
@@ -28,9 +30,9 @@ pub spec fn Rules.is_small_step(self, previous: Int, class: Int) -> Bool {
   class - previous <= @alignment or (class - previous) * 10_000 <= previous * bound.hundredths
 }
 
-// Whether `class` may come straight after `previous`, which is 0 for the first class.
-pub spec fn Rules.may_follow(self, previous: Int, class: Int) -> Bool {
-  @is_small_step(previous, class) and every size in @required { size <= previous or size >= class }
+// Whether a request for `largest` bytes has a class among these, and they meet the rules.
+pub spec fn Rules.allow(self, classes: [Int], largest: Int) -> Bool {
+  @are_met_by(classes) and any class in classes { class >= largest }
 }
 
 // Whether the rules ask for more than aligned classes.
@@ -40,10 +42,19 @@ pub fn Rules.go_beyond_alignment(self) -> Bool { not @required.is_empty() or @ma
 pub fn Rules.need(self, size: Int) -> Int { max(size, 1).round_up(@alignment) }
 
 // The least that the last class can be. A larger one would only lose more.
-pub fn Rules.last_class(self, largest: Int) -> Int { max(@need(largest), @required.last() else 0) }
+pub fn Rules.last_class(self, largest: Int) -> Int {
+  claim @is_last_class(result, largest)
+
+  max(@need(largest), @required.last() else 0)
+}
 
 // The largest class, up to `last`, that may come straight after `previous`.
 pub fn Rules.reach(self, previous: Int, last: Int) -> Int {
+  require 0 <= previous <= last
+  claim previous <= result <= last and @may_follow(previous, result)
+  claim if previous % @alignment == 0 { @bounds_next(previous, last, result) }
+  claim if previous % @alignment == 0 and last % @alignment == 0 { result % @alignment == 0 }
+
   next_required = @required.get(@required.partition_point(size => size <= previous))
   farthest = min(next_required else last, last)
   bound = @max_step else return farthest
@@ -51,16 +62,33 @@ pub fn Rules.reach(self, previous: Int, last: Int) -> Int {
   previous + min(step, farthest - previous)
 }
 
+// Whether no choice that the rules allow has fewer than `count` classes.
+pub spec fn Rules.take_at_least(self, count: Int, largest: Int) -> Bool {
+  every classes: List<Int> {
+    if @allow(classes, largest) { classes.size >= count }
+  }
+}
+
 // The smallest budget that would do. It's met by making every class as large as it may be.
 pub fn Rules.fewest_classes(self, largest: Int) -> Int {
+  claim @take_at_least(result, largest)
+
   last = @last_class(largest)
 
   // Any other bound lets the steps grow, so the loop takes at most a few hundred thousand.
-  if @max_step is some(bound) and bound.hundredths == 0 { return last / @alignment }
+  if @max_step is some(bound) and bound.hundredths == 0 {
+    proof every_size_is_taken(self, largest, last, last / @alignment)
+    return last / @alignment
+  }
 
   var class = 0, count = 0
   while class < last {
-    class = @reach(class, last)
+    invariant 0 <= class <= last and class % @alignment == 0
+    invariant @take_by(count, largest, class, last)
+
+    next = @reach(class, last)
+    proof one_more_is_taken(self, largest, last, class, next, count)
+    class = next
     count += 1
   }
 
@@ -103,19 +131,23 @@ fn with_steps_below(sizes: [Int], bound: Percent, alignment: Int) -> List<Int> {
 
 // Whether the classes ascend, meet the rules and hold a request for `largest` bytes.
 pub fn Rules.accept(self, classes: [Int], largest: Int) -> Bool {
-  claim if result {
-    rounding.ascends(classes) and @are_met_by(classes) and any class in classes { class >= largest }
-  }
+  claim if result { rounding.ascends(classes) and @allow(classes, largest) }
 
   last = classes.last() else return false
   if last != @last_class(largest) { return false }
 
   var previous = 0
-  for class in classes {
+  for at, class in classes {
+    invariant 0 <= previous <= last and previous == if at == 0 { 0 } else { classes[at - 1] }
+    invariant every earlier in 0..at { @follows_on(classes, earlier) }
+    invariant every size in @required { size > previous or classes.has(size) }
+    invariant rounding.ascends(classes[..at])
+
     if not (previous < class <= @reach(previous, last) and class % @alignment == 0) { return false }
 
     previous = class
   }
 
+  proof steps_are_small(self, classes)
   true
 }

@@ -122,10 +122,19 @@ pub fn choose_empty(class: Int, page_size: Int, max_pages: Int) -> Slabs {
   require class >= 1, page_size >= 1
   claim is_best_empty(result, class, page_size, max_pages)
 
-  var best = class.ceil_div(page_size), tried = best
+  fewest = class.ceil_div(page_size)
+  var best = fewest, tried = fewest
   while tried < max_pages and best * page_size % class > best * page_size / 8 {
+    invariant fewest <= best <= tried <= max(max_pages, fewest)
+    invariant every pages in fewest..=tried { is_preferred(class, page_size, best, pages) }
+
+    proof one_more_try(class, page_size, fewest, best, tried)
     tried += 1
     if tried * page_size % class * best < best * page_size % class * tried { best = tried }
+  }
+
+  prove every pages in fewest..=max_pages { is_preferred(class, page_size, best, pages) } by {
+    if pages > tried { full_enough_wins(class, page_size, best, pages) }
   }
 
   carve(class, 0, page_size, best)

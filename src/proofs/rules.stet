@@ -1,0 +1,124 @@
+part of rules
+
+// Whether `class` may come straight after `previous`, which is 0 for the first class.
+pub spec fn Rules.may_follow(self, previous: Int, class: Int) -> Bool {
+  @is_small_step(previous, class) and every size in @required { size <= previous or size >= class }
+}
+
+// Whether no aligned class that may follow `previous`, up to `last`, is above `limit`.
+pub spec fn Rules.bounds_next(self, previous: Int, last: Int, limit: Int) -> Bool {
+  every class: Int {
+    if class % @alignment == 0 and class <= last and @may_follow(previous, class) { class <= limit }
+  }
+}
+
+pub spec fn Rules.is_last_class(self, last: Int, largest: Int) -> Bool {
+  last % @alignment == 0
+    and last >= max(largest, 1)
+    and (every size in @required { size <= last })
+    and (@required.has(last) or last < max(largest, 1) + @alignment)
+}
+
+spec fn Rules.follows_on(self, classes: [Int], at: Int) -> Bool {
+  if not (0 <= at < classes.size) { return false }
+
+  previous = if at == 0 { 0 } else { classes[at - 1] }
+  0 <= previous < classes[at]
+    and classes[at] % @alignment == 0
+    and @is_small_step(previous, classes[at])
+}
+
+proof fn steps_are_small(rules: Rules, classes: [Int]) {
+  require every at in 0..classes.size { rules.follows_on(classes, at) }
+  require every size in rules.required { classes.has(size) }
+  claim rules.are_met_by(classes)
+}
+
+pub proof fn multiples_are_apart(low: Int, high: Int, alignment: Int) {
+  require alignment >= 1, low % alignment == 0, high % alignment == 0, low < high
+  claim low + alignment <= high
+}
+
+// Whatever the classes are, the first that's above `size` could also follow `size` itself.
+pub proof fn next_class_follows(rules: Rules, classes: [Int], largest: Int, last: Int, size: Int) {
+  require rules.allow(classes, largest), rules.is_last_class(last, largest), 0 <= size < last
+
+  spec next = smallest_fit(classes, size + 1)
+  claim classes.has(next) and next % rules.alignment == 0 and rules.may_follow(size, next)
+
+  prove any class in classes { class >= last } by {
+    if not rules.required.has(last) {
+      top = smallest_fit(classes, largest)
+      prove classes.has(top)
+      if top < last { multiples_are_apart(top, last, rules.alignment) }
+    }
+  }
+
+  prove classes.has(next)
+  prove every lower in 0..=size {
+    if rules.is_small_step(lower, next) { rules.is_small_step(size, next) }
+  }
+}
+
+// Whether every allowed choice has `count` classes up to `size`, or in all once that's `last`.
+spec fn Rules.take_by(self, count: Int, largest: Int, size: Int, last: Int) -> Bool {
+  every classes: List<Int> {
+    if @allow(classes, largest) {
+      classes.count(class => class <= size or size == last) >= count
+    }
+  }
+}
+
+pub proof fn counts_one_more(
+  classes: [Int],
+  fewer: fn(Int) -> Bool,
+  more: fn(Int) -> Bool,
+  extra: Int,
+) {
+  require classes.has(extra), more(extra), not fewer(extra)
+  require every class in classes { not fewer(class) or more(class) }
+  claim classes.count(fewer) < classes.count(more)
+}
+
+proof fn one_more_is_taken(
+  rules: Rules,
+  largest: Int,
+  last: Int,
+  size: Int,
+  limit: Int,
+  count: Int,
+) {
+  require rules.is_last_class(last, largest), 0 <= size < last, size <= limit <= last
+  require rules.bounds_next(size, last, limit), rules.take_by(count, largest, size, last)
+  claim rules.take_by(count + 1, largest, limit, last)
+
+  prove every classes: List<Int> {
+    if rules.allow(classes, largest) {
+      classes.count(class => class <= limit or limit == last) >= count + 1
+    }
+  } by {
+    next_class_follows(rules, classes, largest, last, size)
+    next = smallest_fit(classes, size + 1)
+    prove rules.may_follow(size, min(next, last))
+    prove min(next, last) <= limit
+    counts_one_more(
+      classes,
+      class => class <= size or size == last,
+      class => class <= limit or limit == last,
+      next,
+    )
+  }
+}
+
+proof fn every_size_is_taken(rules: Rules, largest: Int, last: Int, count: Int) {
+  require rules.max_step is some(bound) and bound.hundredths == 0
+  require rules.is_last_class(last, largest), 0 <= count, count * rules.alignment <= last
+  claim rules.take_by(count, largest, count * rules.alignment, last)
+  decreases count
+
+  if count > 0 {
+    every_size_is_taken(rules, largest, last, count - 1)
+    size = (count - 1) * rules.alignment
+    one_more_is_taken(rules, largest, last, size, size + rules.alignment, count - 1)
+  }
+}
