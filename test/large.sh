@@ -32,3 +32,22 @@ expect_line "^requested +$(awk '{ bytes += $1 * $2 } END { printf "%.0f", bytes 
 # Nearly the largest heap that's accepted, with no real limit on a slab's pages.
 echo '1000 1000000000000000' | "$PROGRAM" --align 8 --max-pages 9223372036854775807 --no-test > report
 expect_line '^ +0 +1000 +1000000000000000 +0 +125 +512 +1953125000000$'
+
+# The million sizes again, with both options.
+"$PROGRAM" wide --align 1 --classes 1000 --max-table 4M --no-test > plain
+"$PROGRAM" wide --align 1 --classes 1000 --max-table 4M --no-test \
+  --max-step 2.5 --require 4K,1M > report
+expect_line '^1000 classes'
+expect_line "^lost to rounding +$(waste_of report wide) +- "
+expect_line "rounding would lose $(waste_of plain wide) bytes$"
+expect_line '^ +[0-9]+ +4096 '
+expect_line '^ +999 +1048576 '
+awk '
+  NF == 7 && $1 ~ /^[0-9]+$/ { if ($2 - last > 1 && ($2 - last) * 40 > last) exit 1; last = $2 }
+' report || { echo "a step is above the bound"; exit 1; }
+
+# The smallest bound that lets the steps grow, up to the largest size. A search would never end.
+code=0
+echo 1152921504606846976 | "$PROGRAM" --align 1 --classes 1000000 --max-step 0.01 2> report || code=$?
+[ "$code" = 2 ] || { echo "expected exit code 2, but got $code"; exit 1; }
+expect_line '^sizeclass: the lookup table would take 4611686018427387908 bytes: '
