@@ -42,6 +42,8 @@ may repeat and come in any order, and `#` begins a comment.
 |-|-|-|
 | `-a`, `--align` | 16 | Every class is a multiple of this power of two |
 | `-n`, `--classes` | 32 | The most classes to use |
+| `--require` | | Sizes that must be classes, such as `64,4K,32K`. It may be repeated |
+| `--max-step` | | The most that a class may exceed the one before it, as a percentage |
 | `--max-size` | | Leaves out larger requests, for a page allocator to serve |
 | `--page` | 4K | The size of a page |
 | `--max-pages` | 16 | The most pages in a slab, unless one block needs more |
@@ -58,12 +60,45 @@ It exits with 1 if the test disagrees with the design, with 2 if it refuses the 
 and with 3 if output was lost. A closed pipe ends it with 141, and running out of memory, as with a
 `--region` that the machine doesn't have, with 102.
 
-Designing for a million different sizes takes a second or two, whatever the budget. The test takes
+Designing for a million different sizes takes about a second, whatever the budget. The test takes
 about a second for each 2 GB or 100 million requests. If it has more than 100,000,000 requests, or
 "all slabs" is more than 2 GiB, it first says so on standard error. Only the requests that
 `--max-size` kept count.
 
     sizeclass: a long test is starting (requests: 100000001, bytes of slabs: 1600004096); --no-test skips it
+
+## Designing for requests that the histogram didn't see
+Each size in `--require` becomes a class. It has to be a positive multiple of the alignment, and is
+never rounded. With `--max-step`, the first class is the alignment, and each one after exceeds the
+one before by at most the alignment or that percentage of the one before, whichever is more. The
+percentage is from 0 to 100, with at most two decimals.
+
+**To cover sizes up to a limit,** require the limit and bound the steps:
+
+    out/sizeclass examples/heap.txt --require 32K --max-step 25 --classes 40
+
+Now no request up to 32K, seen or not, loses more than 16 bytes or a quarter of its size, whichever
+is more. Add `--max-size 32K` if the histogram has larger requests that are served elsewhere. Every
+class counts against the budget, so with the default of 32 this is refused:
+
+    sizeclass: at least 34 classes are needed: raise --classes
+
+**To score existing classes,** require them all, with a budget of just that many:
+
+    out/sizeclass examples/heap.txt --require 32,64,128,256,512,1K,2K,4K --classes 8
+
+The largest has to hold every request that's counted. The report says that these lose 1286920 bytes.
+With either option, it also gives the least that the same budget could lose, whatever its table:
+
+    without --require and --max-step, rounding would lose 339960 bytes
+
+A class with no requests has 0 slabs, and the test carves nothing for it. Its slab size is the fewest
+pages that leave at most an eighth of a full slab unused, or else the size that leaves the smallest
+share.
+
+With `--max-step`, the table has an entry for every aligned size, and the search may try as many
+sizes. A million different sizes take about two seconds with a table of a million entries, and ten
+seconds and 700 MB with one of 60 million.
 
 ## How far you can rely on it
 **Proved of any design that's printed,** for the options that were given and the requests that were
@@ -72,9 +107,10 @@ read, less those above `--max-size`:
   and is within `--max-table`.
 - Each class's row counts just the requests that it's the smallest fit for, and just what they lose.
   The predicted waste is the sum of what each request loses.
-- Each class has just enough slabs for its requests. No other slab size up to `--max-pages` holds
-  them in fewer pages, and no smaller one holds them in as few. However large `--max-pages` is, the
-  number of sizes tried is at most about twice the square root of the class's requests.
+- Each class has just enough slabs for its requests. If it has any, no other slab size up to
+  `--max-pages` holds them in fewer pages, and no smaller one holds them in as few. However large
+  `--max-pages` is, the number of sizes tried is at most about twice the square root of the class's
+  requests. If it has none, its slab size follows the rule of an eighth, above.
 - For a header, a request that was read is at most `SIZE_CLASS_MAX` if and only if the design counted
   it. This covers the requests above `--max-size` too.
 
@@ -91,6 +127,10 @@ Those proofs stop at the design's numbers. Writing them out as a report or a hea
   is large enough for its request and lies inside a slab of its class, and the slabs are apart and
   inside the region.
 
+**Proved of choosing the classes:** the budget is refused only if no choice within it meets the
+options, and no budget below the one that's named would do. Putting that number in the message, and
+that it's then enough, are only tested.
+
 **Proved of each step of reading:**
 - A line is parsed if and only if, before any comment, it has at most two decimal numbers of up to
   2^60, and there's no CR in the middle of it. It then adds just the requests that it spells, unless
@@ -101,9 +141,13 @@ Those proofs stop at one line. Splitting the input into lines, and passing each 
 tested, on generated files and on one of a million lines.
 
 **Checked on every run:**
-- The classes are aligned, are within the budget and hold every request, and no other such choice
-  loses fewer bytes. The search isn't proved. It hands over its table as evidence, and the program
-  panics unless a check accepts that. The check is proved to accept only a best choice.
+- The classes are aligned, are within the budget, hold every request, include every required size
+  and keep each step within `--max-step`. No other such choice loses fewer bytes, or as few with fewer
+  classes. The search isn't proved. It hands over its table as evidence, and the program panics
+  unless a check accepts that. The check is proved to accept only a best choice.
+- With `--max-step`, no size up to the largest class loses more than the alignment or that percentage
+  of itself. That's proved to follow from the same check.
+- The loss without the two options comes from a second search, which has to pass that check too.
 - Unless you pass `--no-test`, the bytes that are requested, lost to rounding and unused, as counted
   in the region's memory, are exactly those predicted.
 
@@ -113,8 +157,9 @@ tested, on generated files and on one of a million lines.
 - That a design always passes its test, that the test counts the region's bytes rightly, and that
   nothing else panics.
 - Which runs are refused, and with what message. Two steps are proved: choosing the classes refuses
-  only sums above 2^60, and building the table refuses only if those classes can't have one that's
-  small enough. Other classes that lose just as few bytes might have had one.
+  only the budget or sums above 2^60, and building the table refuses only if those classes can't have
+  one that's small enough. Other classes that lose just as few bytes might have had one. The refusal
+  of a table before the search, with `--max-step`, is only tested.
 - The announcement's wording, that it follows the line about requests that were left out, that it
   comes through a pipe at once, and that it changes neither standard output nor the exit code.
 - Reading the options, and their defaults.
