@@ -123,9 +123,7 @@ fn demand_of(requests: Histogram, rules: Rules) -> Demand {
   bins = requests.bins
   last = rules.last_class(requests.largest())
   sizes = rules.candidates(bins.map(bin => rules.need(bin.size)))
-  if not (sizes.is_sorted()
-      and sizes.last() == last
-      and sizes.all(size => size > 0 and size % rules.alignment == 0)) {
+  if not are_usable(sizes, rules.alignment, last) {
     panic("the sizes to try are misaligned, or don't ascend to the last class")
   }
 
@@ -154,4 +152,12 @@ fn demand_of(requests: Histogram, rules: Rules) -> Demand {
   before.push(requests.requests)
   limits = sizes.map(size => rules.reach(size - rules.alignment, last))
   Demand { sizes, before, limits }
+}
+
+fn are_usable(sizes: [Int], alignment: Int, last: Int) -> Bool {
+  require alignment >= 1
+
+  sizes.is_sorted()
+    and sizes.last() == last
+    and sizes.all(size => alignment <= size <= last and size % alignment == 0)
 }
