@@ -4,7 +4,7 @@ part proofs/classes
 import ./evidence
 import ./histogram { Bin, Histogram, max_amount }
 import ./rounding { bytes_lost, smallest_fit }
-import ./rules { Rules, counts_one_more, multiples_are_apart, next_class_follows }
+import ./rules { Rules, next_class_follows }
 import ./search { Demand, Proposal, Table }
 
 // The search's sums wouldn't fit in an Int.

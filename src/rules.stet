@@ -83,7 +83,7 @@ pub fn Rules.fewest_classes(self, largest: Int) -> Int {
 
   var class = 0, count = 0
   while class < last {
-    invariant 0 <= class <= last and class % @alignment == 0
+    // No allowed choice gets this far with fewer classes. Keep this if you prune.
     invariant @take_by(count, largest, class, last)
 
     next = @reach(class, last)
@@ -141,13 +141,11 @@ pub fn Rules.accept(self, classes: [Int], largest: Int) -> Bool {
     invariant 0 <= previous <= last and previous == if at == 0 { 0 } else { classes[at - 1] }
     invariant every earlier in 0..at { @follows_on(classes, earlier) }
     invariant every size in @required { size > previous or classes.has(size) }
-    invariant rounding.ascends(classes[..at])
 
     if not (previous < class <= @reach(previous, last) and class % @alignment == 0) { return false }
 
     previous = class
   }
 
-  proof steps_are_small(self, classes)
   true
 }

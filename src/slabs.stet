@@ -126,6 +126,8 @@ pub fn choose_empty(class: Int, page_size: Int, max_pages: Int) -> Slabs {
   var best = fewest, tried = fewest
   while tried < max_pages and best * page_size % class > best * page_size / 8 {
     invariant fewest <= best <= tried <= max(max_pages, fewest)
+
+    // None of the sizes so far beats the best. Keep this if you prune.
     invariant every pages in fewest..=tried { is_preferred(class, page_size, best, pages) }
 
     proof one_more_try(class, page_size, fewest, best, tried)

@@ -10,9 +10,6 @@ proof fn holds_just_the_first(bins: [Bin], class: Int, count: Int) {
   require count == 0 or max(bins[count - 1].size, 1) <= class
   require count == bins.size or max(bins[count].size, 1) > class
   claim held_by(bins, class) == bins[..count].sum(bin => bin.count)
-
-  prove held_by(bins[..count], class) == bins[..count].sum(bin => bin.count)
-  prove held_by(bins[count..], class) == 0
 }
 
 spec fn describes(demand: Demand, requests: Histogram, rules: Rules) -> Bool {
@@ -57,11 +54,26 @@ proof fn run_hands_out_enough(bins: [Bin], classes: [Int], low: Int, high: Int, 
 
   if bins.last() is some(bin) {
     run_hands_out_enough(bins[..bins.size - 1], classes, low, high, least)
-    prove classes.has(smallest_fit(classes, bin.size))
     if max(bin.size, 1) > low {
       prove bin.count * smallest_fit(classes, bin.size) >= bin.count * least
     }
   }
+}
+
+proof fn multiples_are_apart(low: Int, high: Int, alignment: Int) {
+  require alignment >= 1, low % alignment == 0, high % alignment == 0, low < high
+  claim low + alignment <= high
+}
+
+proof fn counts_one_more(
+  classes: [Int],
+  fewer: fn(Int) -> Bool,
+  more: fn(Int) -> Bool,
+  extra: Int,
+) {
+  require classes.has(extra), more(extra), not fewer(extra)
+  require every class in classes { not fewer(class) or more(class) }
+  claim classes.count(fewer) < classes.count(more)
 }
 
 // Where a run ends if it's known to reach `end`, and takes in the sizes that `class` holds.
@@ -99,7 +111,6 @@ proof fn runs_cost_enough(
 
   next_class_follows(rules, rival, largest, last, low)
   next = smallest_fit(rival, low + 1)
-  prove low % rules.alignment == 0
   multiples_are_apart(low, next, rules.alignment)
   end = run_end(demand.sizes, start + 1, next)
   least = demand.sizes[end - 1]
@@ -136,14 +147,8 @@ proof fn no_rival_beats_table(
   claim table.costs[demand.sizes.size]
     <= bins.sum(bin => bin.count * bin.size) + bytes_lost(bins, rival) + table.price * rival.size
 
-  all = bins.sum(bin => bin.count * smallest_fit(rival, bin.size))
-  prove all == bins.sum(bin => bin.count * bin.size) + bytes_lost(bins, rival)
-  prove all >= 0
   if demand.sizes.size > 0 {
-    low = demand.sizes[0] - rules.alignment
     runs_cost_enough(demand, table, bins, rules, largest, last, rival, 0)
-    prove handed_out_above(bins, rival, low) <= all
-    prove table.price * rival.count(class => class > low) <= table.price * rival.size
   }
 }
 
@@ -160,7 +165,5 @@ proof fn no_rival_loses_less(bins: [Bin], rules: Rules, budget: Int, rival: [Int
 
   prove every bin in bins {
     max(bin.size, 1).ceil_div(rules.alignment) * rules.alignment <= smallest_fit(rival, bin.size)
-  } by {
-    prove rival.has(smallest_fit(rival, bin.size))
   }
 }

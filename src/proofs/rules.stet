@@ -28,17 +28,6 @@ spec fn Rules.follows_on(self, classes: [Int], at: Int) -> Bool {
     and @is_small_step(previous, classes[at])
 }
 
-proof fn steps_are_small(rules: Rules, classes: [Int]) {
-  require every at in 0..classes.size { rules.follows_on(classes, at) }
-  require every size in rules.required { classes.has(size) }
-  claim rules.are_met_by(classes)
-}
-
-pub proof fn multiples_are_apart(low: Int, high: Int, alignment: Int) {
-  require alignment >= 1, low % alignment == 0, high % alignment == 0, low < high
-  claim low + alignment <= high
-}
-
 // Whatever the classes are, the first that's above `size` could also follow `size` itself.
 pub proof fn next_class_follows(rules: Rules, classes: [Int], largest: Int, last: Int, size: Int) {
   require rules.allow(classes, largest), rules.is_last_class(last, largest), 0 <= size < last
@@ -46,18 +35,7 @@ pub proof fn next_class_follows(rules: Rules, classes: [Int], largest: Int, last
   spec next = smallest_fit(classes, size + 1)
   claim classes.has(next) and next % rules.alignment == 0 and rules.may_follow(size, next)
 
-  prove any class in classes { class >= last } by {
-    if not rules.required.has(last) {
-      top = smallest_fit(classes, largest)
-      prove classes.has(top)
-      if top < last { multiples_are_apart(top, last, rules.alignment) }
-    }
-  }
-
-  prove classes.has(next)
-  prove every lower in 0..=size {
-    if rules.is_small_step(lower, next) { rules.is_small_step(size, next) }
-  }
+  prove any class in classes { class >= last }
 }
 
 // Whether every allowed choice has `count` classes up to `size`, or in all once that's `last`.
@@ -67,17 +45,6 @@ spec fn Rules.take_by(self, count: Int, largest: Int, size: Int, last: Int) -> B
       classes.count(class => class <= size or size == last) >= count
     }
   }
-}
-
-pub proof fn counts_one_more(
-  classes: [Int],
-  fewer: fn(Int) -> Bool,
-  more: fn(Int) -> Bool,
-  extra: Int,
-) {
-  require classes.has(extra), more(extra), not fewer(extra)
-  require every class in classes { not fewer(class) or more(class) }
-  claim classes.count(fewer) < classes.count(more)
 }
 
 proof fn one_more_is_taken(
@@ -101,12 +68,6 @@ proof fn one_more_is_taken(
     next = smallest_fit(classes, size + 1)
     prove rules.may_follow(size, min(next, last))
     prove min(next, last) <= limit
-    counts_one_more(
-      classes,
-      class => class <= size or size == last,
-      class => class <= limit or limit == last,
-      next,
-    )
   }
 }
 

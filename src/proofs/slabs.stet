@@ -44,23 +44,6 @@ proof fn full_enough_wins(class: Int, page_size: Int, chosen: Int, rival: Int) {
   require class >= 1, page_size >= 1, 1 <= chosen <= rival
   require 8 * unused(class, page_size, chosen) <= chosen * page_size
   claim is_preferred(class, page_size, chosen, rival)
-
-  prove 8 * unused(class, page_size, chosen) * rival <= chosen * page_size * rival
-}
-
-proof fn smaller_share_wins(class: Int, page_size: Int, chosen: Int, rival: Int, next: Int) {
-  require class >= 1, page_size >= 1, chosen >= 1, rival >= 1, next >= 1
-  require is_preferred(class, page_size, chosen, rival)
-  require 8 * unused(class, page_size, chosen) > chosen * page_size
-  require unused(class, page_size, next) * chosen < unused(class, page_size, chosen) * next
-  claim is_preferred(class, page_size, next, rival)
-
-  ours = unused(class, page_size, chosen)
-  theirs = unused(class, page_size, rival)
-  better = unused(class, page_size, next)
-  prove better * chosen * rival < ours * next * rival
-  prove ours * rival * next <= theirs * chosen * next
-  prove better * rival < theirs * next
 }
 
 // Until a slab is full enough, the one that leaves the smallest share unused is the best so far.
@@ -74,7 +57,6 @@ proof fn one_more_try(class: Int, page_size: Int, fewest: Int, best: Int, tried:
   claim every pages in fewest..=next {
     is_preferred(class, page_size, if wins { next } else { best }, pages)
   } by {
-    if wins and pages < next { smaller_share_wins(class, page_size, best, pages, next) }
     prove 8 * unused(class, page_size, best) * next > best * page_size * next
   }
 }
