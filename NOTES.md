@@ -1,10 +1,11 @@
 # Notes
 
 ## Open question
-- With `--max-step`, a huge size can need more classes than the budget and also a table above
-  `--max-table`. The ticket asks for a refusal for each, and doesn't say which wins. For now both are
-  written, the budget's first, so that nobody raises the budget only to be refused again. Would you
-  rather have just one?
+- The ticket for `--trim` doesn't mention SIZE_CLASS_MAX, and rule 7 still has to hold. A header can't
+  serve some requests of a size and not others, so `--trim` never splits a size, in either format.
+  With `24 300` and `5000 3`, `--trim 2` leaves out nothing, and says nothing. SIZE_CLASS_MAX also
+  stays below every size that was trimmed, even if a class that you required would hold it. Is that
+  what you want, or should exactly N go, at the cost of rule 7?
 
 ## Rules that must always hold
 1. Every request gets the smallest class that holds it, from one read of the table.
@@ -20,6 +21,9 @@
 9. Every size that I require is a class, and no step is above my bound. So with `--max-step`, no
    request up to SIZE_CLASS_MAX, seen or not, loses more than the alignment or that percentage of its
    size, whichever is more.
+10. `--trim` leaves out at most N requests, and none of them is smaller than a request that's kept.
+11. The numbers left out on standard error and the requests in the report's rows add up to all the
+    requests in my histogram.
 
 ## Other rules
 - A request for 0 bytes gets the smallest class, and all of that block counts as waste.
@@ -36,6 +40,7 @@
   the limit of 2^60 on the largest class.
 - With `--max-step`, a table that's sure to be too large is refused before the search, and before
   that limit too. If the width of its entries isn't known yet, the message says "bytes or more".
+  If the budget is too small as well, both refusals are written, the budget's first.
 - A table is small if it's at most `--max-table`, which is 64K by default. A larger one is refused,
   and is never made coarser.
 - The best slab size holds the class's live requests in the fewest pages.
@@ -50,6 +55,11 @@
   largest class times that count is above 2^60.
 - A table entry takes one byte for up to 256 classes, two for up to 65,536, and otherwise four.
 - The number of requests that `--max-size` left out goes to standard error, if there were any.
+- `--trim` leaves out all the requests of a size or none. It stops at the first size, from the
+  largest down, that would take it past N.
+- If `--trim` left any out, SIZE_CLASS_MAX is at most one less than the smallest of them.
+- If `--max-size` leaves no requests, the refusal is its own, whatever `--trim` is. If it leaves some,
+  its line comes before a refusal by `--trim`.
 - The test is refused if one slab of a class with requests is larger than `--region`, or if both the
   heap and `--region` are above 2^48 bytes.
 - The line about a long test follows any line about requests that were left out. It isn't written in
