@@ -18,6 +18,10 @@ pub spec fn Histogram.requests_for(self, size: Int) -> Int {
   @bins.sum(bin => if bin.size == size { bin.count } else { 0 })
 }
 
+pub spec fn Histogram.requests_above(self, size: Int) -> Int {
+  @bins.sum(bin => if bin.size > size { bin.count } else { 0 })
+}
+
 pub spec fn is_sorted(bins: [Bin]) -> Bool {
   every j in 0..bins.size {
     every i in 0..j { bins[i].size <= bins[j].size }
@@ -106,6 +110,22 @@ pub fn Histogram.up_to(self, max_size: Int) -> Histogram? {
   if bins.is_empty() { return none }
 
   Histogram { bins, requests: bins.sum(bin => bin.count) }
+}
+
+// The largest size that remains when whole sizes are left out, largest first, for as long as that
+// takes at most `spare` requests.
+pub fn Histogram.largest_after_trim(self, spare: Int) -> Amount {
+  require 0 <= spare < @requests
+  claim @bins.any(bin => bin.size == result)
+  claim @requests_above(result) <= spare < @requests_above(result - 1)
+
+  var passed = 0
+  for bin in reverse @bins {
+    passed += bin.count
+    if passed > spare { return bin.size }
+  }
+
+  panic("there are more requests than can be spared")
 }
 
 // The words before any comment.

@@ -1,3 +1,5 @@
+import ./samples { histogram_of }
+
 test "a line has a size, and may have a count and a comment" {
   expect parse_line("24 100") == Bin { size: 24, count: 100 }
   expect parse_line("\t 24\t100  # strings") == Bin { size: 24, count: 100 }
@@ -38,4 +40,16 @@ test "each size that's requested gets one bin, in order" (lines: List<(Few, Few)
   } else {
     expect expected.is_empty()
   }
+}
+
+test "trimming stops at the first size that can't be spared whole" {
+  requests = histogram_of([(0, 2), (24, 1), (100, 3), (5000, 1)])
+  expect List.filled_by(7, spare => requests.largest_after_trim(spare))
+    == [5000, 100, 100, 100, 24, 0, 0]
+}
+
+test "trimming takes no longer for large counts" {
+  requests = histogram_of([(8, 1), (max_amount, max_amount - 1)])
+  expect requests.largest_after_trim(max_amount - 2) == max_amount
+  expect requests.largest_after_trim(max_amount - 1) == 8
 }
