@@ -23,6 +23,7 @@ data Options {
   required: List<SizeList>,  // make these sizes classes, such as 64,4K,32K
   max_step: Percent?,  // put each class at most this far above the one before, such as 12.5
   max_size: ByteCount?,  // leave out larger requests, for a page allocator to serve
+  trim: Whole = 0,  // leave out up to this many requests, largest first, in whole sizes
   page: PowerOfTwo = ByteCount { bytes: 4096 },  // the size of a page
   max_pages: Positive = 16,  // the most pages in a slab, unless one block needs more
   max_table: ByteCount = ByteCount { bytes: 64 << 10 },  // the largest lookup table to accept
@@ -41,6 +42,7 @@ Options is cli.Cli {
   required as "--require LIST",
   max_step as "--max-step PERCENT",
   max_size as "--max-size BYTES",
+  trim as "--trim N",
   page as "--page BYTES",
   max_table as "--max-table BYTES",
   region as "--region BYTES",
@@ -48,6 +50,7 @@ Options is cli.Cli {
 }
 
 type Format = report | c
+type Whole = Int where it >= 0, "must be at least 0"
 type Positive = Int where it >= 1, "must be at least 1"
 
 // A page of 1 GiB is the largest in common use, and leaves room to add up the slabs in an Int.
@@ -87,14 +90,41 @@ fn without_large(requests: Histogram, options: Options) -> Histogram {
   limit = options.max_size else return requests
   kept = requests.up_to(limit.bytes) else fail refusal("every request is above --max-size")
   left_out = requests.requests - kept.requests
-  if left_out > 0 {
-    Log.line("sizeclass: requests left out by --max-size: {left_out}")
-  }
+  if left_out > 0 { say_left_out("--max-size", left_out) }
 
   kept
 }
 
-fn make_design(requests: Histogram, options: Options) -> Design {
+// The requests to design for, and a limit that's below all those that were left out.
+data Kept { requests: Histogram, max_size: Int? }
+
+// An allocator tells requests apart only by size, so this leaves out all of a size or none of it.
+fn trim(take requests: Histogram, options: Options) -> Kept {
+  // The limit is the user's own, unless a size that was trimmed would be within it.
+  claim if succeeds {
+    if result.requests == requests {
+      result.max_size == options.max_size?.bytes
+    } else {
+      any bin in requests.bins { result.max_size == bin.size - 1 }
+    }
+  }
+
+  if options.trim >= requests.requests { fail refusal("--trim would leave no requests") }
+
+  largest = requests.largest_after_trim(options.trim)
+  first_stray = requests.bins.first_where(bin => bin.size > largest)
+    else return Kept { requests, max_size: options.max_size?.bytes }
+
+  kept = requests.up_to(largest) else panic("the largest size that remains has requests")
+  say_left_out("--trim", requests.requests - kept.requests)
+  Kept { requests: kept, max_size: first_stray.size - 1 }
+}
+
+fn say_left_out(option: Str, count: Int) {
+  Log.line("sizeclass: requests left out by {system.unquoted_line(option)}: {count}")
+}
+
+fn make_design(kept: Kept, options: Options) -> Design {
   claim if succeeds { result.can_be_carved() }
 
   // Both are powers of two, and the page is the larger.
@@ -110,10 +140,10 @@ fn make_design(requests: Histogram, options: Options) -> Design {
     page_size: options.page.bytes,
     max_pages: options.max_pages,
     max_table_bytes: options.max_table.bytes,
-    max_size: options.max_size?.bytes,
+    max_size: kept.max_size,
   }
 
-  Design.new(requests, constraints) catch e {
+  Design.new(kept.requests, constraints) catch e {
     fail refusal(match e {
       classes.OverBudget(budget) => over_budget(budget.needed)
       classes.TooManyBytes(_) => "the largest class times the number of requests is above 2^60"
@@ -182,7 +212,6 @@ spec fn is_asked_for(limits: Constraints, options: Options) -> Bool {
     and limits.page_size == options.page.bytes
     and limits.max_pages == options.max_pages
     and limits.max_table_bytes == options.max_table.bytes
-    and limits.max_size == options.max_size?.bytes
 }
 
 // Whether this run made the design, and has seen it pass its test or was told to skip that.
@@ -210,15 +239,20 @@ fn run(options: Options) {
     read_histogram returned requests and given == options
   }
 
+  claim before trim(requests, given) { without_large returned requests and given == options }
   claim before Design.new(requests, limits) {
-    without_large returned requests and is_asked_for(limits, options)
+    is_asked_for(limits, options) and any trim(_, _) returned kept {
+      requests == kept.requests and limits.max_size == kept.max_size
+    }
   }
 
-  claim before trial.run(_, requests, _, _) { without_large returned requests }
+  claim before trial.run(_, requests, _, _) {
+    any trim(_, _) returned kept { requests == kept.requests }
+  }
 
   // A long test says so before it has a region to make requests in.
   claim before region.Region.new(plan, _) {
-    any without_large(_, _) returned kept { is_announced_if_long(plan, kept) }
+    any trim(_, _) returned kept { is_announced_if_long(plan, kept.requests) }
   }
 
   claim if options.no_test { announce never called }
@@ -250,9 +284,9 @@ fn run(options: Options) {
     }
   }
 
-  requests = without_large(read_histogram(options), options)
-  plan = make_design(requests, options)
-  tested: Trial? = if options.no_test { none } else { test_design(plan, requests, options) }
+  kept = trim(without_large(read_histogram(options), options), options)
+  plan = make_design(kept, options)
+  tested: Trial? = if options.no_test { none } else { test_design(plan, kept.requests, options) }
   output = match options.format {
     :report => report.of(plan, tested)
     :c => c_header.of(plan)

@@ -761,3 +761,203 @@ test "with both options, the numbers agree with a plain model, and no size loses
     expect printed.contains("rounding would lose {baseline} bytes\n\nlookup")
   })
 }
+
+fn left_out_by(option: Str, count: Int) -> Text {
+  if count == 0 { "" } else { "sizeclass: requests left out by {option}: {count}\n" }
+}
+
+test "--trim counts requests, and not lines or sizes" with scenarios {
+  input = "51904\n24 300\n415088 1\n40 200\n100 50\n73744\n51904 1\n900000 0\n"
+  expected = """
+    3 classes, aligned to 16, on pages of 4096
+    class  size  requests  rounding  pages/slab  blocks/slab  slabs
+        0    32       300      2400           1          128      3
+        1    48       200      1600           1           85      3
+        2   112        50       600           1           36      2
+
+    bytes             predicted  measured    share
+    requested             20200     20200   61.65%
+    lost to rounding       4600      4600   14.04%
+    unused in slabs        7968      7968   24.32%
+    all slabs             32768     32768  100.00%
+    measured in a region of 32768 bytes, in 1 round
+
+    lookup table of 8 bytes: class = table[(size + 15) >> 4]
+      0*3 1 2*4
+
+    """
+  with_tool(() => {
+    expect run_command("--trim 4 -n 3", input: input)
+      == CommandResult { stdout: expected, stderr: left_out_by("--trim", 4) }
+  })
+}
+
+test "a header is for the requests that --trim kept" with scenarios {
+  input = "24 300\n40 200\n100 50\n5000 2\n"
+  expected = """
+    /* Written by sizeclass. Rounding loses 9400 bytes, on top of 20200 requested. */
+    #ifndef SIZE_CLASSES_H
+    #define SIZE_CLASSES_H
+
+    #include <stdint.h>
+
+    #define SIZE_CLASS_COUNT 2
+    #define SIZE_CLASS_MAX 112
+    #define SIZE_CLASS_ALIGNMENT 16
+    #define SIZE_CLASS_PAGE 4096
+
+    static const uint64_t size_class_bytes[2] = \{
+      48, 112,
+    };
+
+    static const uint64_t size_class_pages[2] = \{
+      1, 1,
+    };
+
+    static const uint8_t size_class_table[8] = \{
+      0, 0, 0, 0, 1, 1, 1, 1,
+    };
+
+    /* Returns the smallest class that holds size, which must be at most SIZE_CLASS_MAX. */
+    static inline unsigned size_class_of(uint64_t size) \{
+      return size_class_table[(size + 15) >> 4];
+    }
+
+    #endif
+
+    """
+  with_tool(() => {
+    expect run_command("--trim 2 -n 2 --format c", input: input)
+      == CommandResult { stdout: expected, stderr: left_out_by("--trim", 2) }
+  })
+}
+
+test "--trim takes from what --max-size leaves" with scenarios {
+  input = "24 300\n100 50\n700 1\n3000 2\n9000 5\n"
+  expected = """
+    2 classes, aligned to 16, on pages of 4096
+    class  size  requests  rounding  pages/slab  blocks/slab  slabs
+        0   112       350     27000           1           36     10
+        1   704         1         4           1            5      1
+
+    bytes             predicted  measured    share
+    requested             12900     12900   28.63%
+    lost to rounding      27004     27004   59.93%
+    unused in slabs        5152      5152   11.43%
+    all slabs             45056     45056  100.00%
+    measured in a region of 45056 bytes, in 1 round
+
+    lookup table of 45 bytes: class = table[(size + 15) >> 4]
+      0*8 1*37
+
+    """
+  with_tool(() => {
+    expect run_command("--trim 2 --max-size 4K -n 2", input: input) == CommandResult {
+      stdout: expected,
+      stderr: left_out_by("--max-size", 5) + left_out_by("--trim", 2),
+    }
+  })
+}
+
+test "--require and --max-step apply to what --trim kept" with scenarios {
+  input = "20 10\n40 30\n90 5\n1152921504606846976 1\n"
+  expected = """
+    5 classes, aligned to 16, on pages of 4096
+    class  size  requests  rounding  pages/slab  blocks/slab  slabs
+        0    16         0         0           1          256      0
+        1    32        10       120           1          128      1
+        2    48        30       240           1           85      1
+        3    96         5        30           1           42      1
+        4   128         0         0           1           32      0
+
+    bytes             predicted  measured    share
+    requested              1850      1850   15.06%
+    lost to rounding        390       390    3.17%
+    unused in slabs       10048     10048   81.77%
+    all slabs             12288     12288  100.00%
+    measured in a region of 12288 bytes, in 1 round
+    without --require and --max-step, rounding would lose 390 bytes
+
+    lookup table of 9 bytes: class = table[(size + 15) >> 4]
+      0*2 1 2 3*3 4*2
+
+    """
+  with_tool(() => {
+    expect run_command("--trim 1 --require 128 --max-step 100 -n 5", input: input)
+      == CommandResult { stdout: expected, stderr: left_out_by("--trim", 1) }
+  })
+}
+
+test "--trim 0 changes nothing" with scenarios {
+  input = "24 300\n100 50\n5000 1\n"
+  expected = """
+    2 classes, aligned to 16, on pages of 4096
+    class  size  requests  rounding  pages/slab  blocks/slab  slabs
+        0   112       350     27000           1           36     10
+        1  5008         1         8           2            1      1
+
+    bytes             predicted  measured    share
+    requested             17200     17200   34.99%
+    lost to rounding      27008     27008   54.95%
+    unused in slabs        4944      4944   10.06%
+    all slabs             49152     49152  100.00%
+    measured in a region of 49152 bytes, in 1 round
+
+    lookup table of 314 bytes: class = table[(size + 15) >> 4]
+      0*8 1*306
+
+    """
+  with_tool(() => {
+    expect run_command("--trim 0 -n 2", input: input) == CommandResult { stdout: expected }
+  })
+}
+
+test "--trim has to be a whole number, and to leave a request" with scenarios {
+  with_tool(() => {
+    for count in ["1.5", "-1", "1K", "1e1", "5%", "x", "99999999999999999999"] {
+      result = run_command("--trim {count}", input: "24 3\n100 2\n")
+      expect result.exit_code == 2 and result.stdout == "" and result.stderr.contains("--trim")
+      expect result.stderr.contains("--help")
+    }
+
+    none_left = refused("--trim would leave no requests")
+    expect run_command("in --trim 200").exit_code == 0
+    for count in [201, 202, Int.max_value()] {
+      expect run_command("in --trim {count}") == none_left
+    }
+
+    expect run_command("--max-size 1K --trim 5", input: "24 3\n100 2\n5000 4\n")
+      == CommandResult { exit_code: 2, stderr: left_out_by("--max-size", 4) + none_left.stderr }
+    expect run_command("in --max-size 7 --trim 1") == refused("every request is above --max-size")
+  })
+}
+
+test "--trim doesn't split a size, or pass over it for a smaller one" with scenarios {
+  (format, kept) = ("--format {each("report", "c")}", "24 300\n700 1\n5000 3\n")
+  with_tool(() => {
+    untrimmed = run_command(format, input: kept)
+    expect run_command("{format} --trim 2", input: kept) == untrimmed
+    expect run_command("{format} --trim 3", input: kept + "9000\n")
+      == CommandResult { stdout: untrimmed.stdout, stderr: left_out_by("--trim", 1) }
+  })
+}
+
+test "SIZE_CLASS_MAX stays below a size that was trimmed, and no other line changes"
+    with scenarios {
+  // The options, the stray size, and SIZE_CLASS_MAX without and with that size in the histogram.
+  (options, stray, without, expected) = each(
+    ("", 101, 112, 100),
+    ("", 112, 112, 111),
+    ("", 113, 112, 112),
+    ("--max-size 110", 105, 110, 104),
+    ("--max-size 110", 111, 110, 110),
+    ("--require 32K", 5000, 32_768, 4999),
+  )
+
+  with_tool(() => {
+    untrimmed = run_command("--format c {options}", input: "100 5\n").stdout
+    trimmed = run_command("--format c --trim 1 {options}", input: "100 5\n{stray}\n").stdout
+    expect untrimmed.contains("#define SIZE_CLASS_MAX {without}\n")
+    expect trimmed == untrimmed.replace("_MAX {without}\n", "_MAX {expected}\n")
+  })
+}
