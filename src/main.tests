@@ -961,3 +961,54 @@ test "SIZE_CLASS_MAX stays below a size that was trimmed, and no other line chan
     expect trimmed == untrimmed.replace("_MAX {without}\n", "_MAX {expected}\n")
   })
 }
+
+test "the budget and the limits go by the requests that --trim kept" with scenarios {
+  (kept, strays) = ("24 10\n100 1\n", "{1 << 60} {1 << 50}\n")
+  (options, message) = each(
+    ("", ""),
+    ("--max-step 100 -n 3", refused("at least 4 classes are needed: raise --classes").stderr),
+    ("--max-table 7", refused_for_table("8 bytes").stderr),
+  )
+
+  with_tool(() => {
+    expect run_command("--trim {1 << 50} {options}", input: kept + strays) == CommandResult {
+      ..run_command(options, input: kept),
+      stderr: left_out_by("--trim", 1 << 50) + message,
+    }
+  })
+}
+
+fn one_per_line(requests: [Int]) -> Text { requests.map(size => "{size}\n").join("") }
+
+// The sizes are close together, so N often ends inside a size, and a class often holds a stray.
+test "--trim agrees with a plain model, and every request is accounted for" (seed: u32)
+    with scenarios {
+  var rng = random.new(seed), requests = List<Int>()
+  for _ in 0..=rng.below(15) { requests.grow_by(1 + rng.below(4), rng.below(100)) }
+
+  limit = requests[0] + rng.below(150)
+  within = requests.filter(size => size <= limit)
+  spare = rng.below(within.size)
+  kept = plain.trim(within, spare)
+  rules = ["-n 1", "-n 4", "-n 3 --require 128", "-n 9 --max-step 100"][rng.below(4)]
+  common = "-a {1 << rng.below(6)} --page 64 {rules}"
+  (options, input) = ("{common} --max-size {limit} --trim {spare}", one_per_line(requests))
+  with_tool(() => {
+    printed = run_command(options, input: input)
+    expect printed == CommandResult {
+      stdout: run_command(common, input: one_per_line(kept)).stdout,
+      stderr: left_out_by("--max-size", requests.size - within.size)
+        + left_out_by("--trim", within.size - kept.size),
+    }
+
+    rows = numbers_in(part_of(printed.stdout, "slabs\n", "\n\n"))
+    expect numbers_in(printed.stderr).join([]).sum() + rows.sum(row => row[2]) == requests.size
+
+    header = run_command("{options} --format c", input: input)
+    numbers = numbers_in(part_of(header.stdout, "/*", "static"))
+    (promised, size_class_max) = (numbers[0], numbers[2][0])
+    expect header.stderr == printed.stderr
+    expect requests.filter(size => size <= size_class_max) == kept
+    expect promised == [rows.sum(row => row[3]), kept.sum()]
+  })
+}

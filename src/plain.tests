@@ -76,3 +76,8 @@ pub fn empty_slab(class: Int, page: Int, max_pages: Int) -> Int {
 
   (shares.min_by(choice => choice.0) else panic("the loop found a choice")).1
 }
+
+// The requests that --trim keeps. One goes only if all that are at least as large can be spared.
+pub fn trim(requests: [Int], spare: Int) -> List<Int> {
+  requests.filter(size => requests.count(other => other >= size) > spare)
+}

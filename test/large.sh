@@ -51,3 +51,11 @@ code=0
 echo 1152921504606846976 | "$PROGRAM" --align 1 --classes 1000000 --max-step 0.01 2> report || code=$?
 [ "$code" = 2 ] || { echo "expected exit code 2, but got $code"; exit 1; }
 expect_line '^sizeclass: the lookup table would take 4611686018427387908 bytes: '
+
+# Trims half of the million sizes. The next has one request too many to go with them.
+strays=$(awk '$1 > 500001 { count += $2 } END { print count }' wide)
+next=$(awk '$1 == 500001 { print $2 }' wide)
+head -n 500001 wide | "$PROGRAM" --no-test > plain
+"$PROGRAM" wide --trim $((strays + next - 1)) --no-test > trimmed 2> report
+cmp plain trimmed
+expect_line "^sizeclass: requests left out by --trim: $strays$"

@@ -33,6 +33,15 @@ sizeclass: requests left out by --max-size: 7
 $(announcement 100000000000 1600000000000)
 END
 
+# The same goes for requests that were trimmed.
+echo '3000 2' >> endless
+first_errors 3 endless --max-size 4K --trim 2
+diff - err <<END
+sizeclass: requests left out by --max-size: 7
+sizeclass: requests left out by --trim: 2
+$(announcement 100000000000 1600000000000)
+END
+
 # The fewest requests that are long. The test still makes them all.
 echo '16 100000001' | "$PROGRAM" > out 2> err
 announcement 100000001 1600004096 | diff - err
