@@ -131,6 +131,10 @@ pub fn Design.new(requests: Histogram, constraints: Constraints) -> Design {
   }
 
   claim if succeeds {
+    result.classes.sum(class => class.usage.requests) == requests.requests
+  }
+
+  claim if succeeds {
     result.lookup.classes == result.sizes() and rounding.ascends(result.sizes())
   }
 
@@ -168,6 +172,7 @@ pub fn Design.new(requests: Histogram, constraints: Constraints) -> Design {
   for at, size in sizes {
     invariant chosen.map(class => class.size) == sizes[..at]
     invariant chosen.sum(class => class.usage.waste) == usages[..at].sum(usage => usage.waste)
+    invariant chosen.sum(class => class.usage.requests) == usages[..at].sum(usage => usage.requests)
     invariant every class in chosen { is_right_row(class, sizes, requests.bins, constraints) }
 
     usage = usages[at]

@@ -120,12 +120,34 @@ pub fn Histogram.largest_after_trim(self, spare: Int) -> Amount {
   claim @requests_above(result) <= spare < @requests_above(result - 1)
 
   var passed = 0
-  for bin in reverse @bins {
+  for at, bin in reverse @bins {
+    invariant passed == @bins[at..].sum(later => later.count) and passed <= spare
+
+    proof above_by_position(self, at)
     passed += bin.count
     if passed > spare { return bin.size }
   }
 
   panic("there are more requests than can be spared")
+}
+
+// The requests above a bin's size all come after it, and none that comes after it is smaller.
+proof fn above_by_position(all: Histogram, at: Int) {
+  require 0 <= at < all.bins.size
+  claim all.requests_above(all.bins[at].size) <= all.bins[at + 1..].sum(bin => bin.count)
+  claim all.requests_above(all.bins[at].size - 1) >= all.bins[at..].sum(bin => bin.count)
+
+  size = all.bins[at].size
+  prove all.bins[..at + 1].sum(bin => if bin.size > size { bin.count } else { 0 }) == 0
+  prove all.bins[at + 1..].sum(bin => if bin.size > size { bin.count } else { 0 })
+    <= all.bins[at + 1..].sum(bin => bin.count)
+  prove all.bins[..at].sum(bin => if bin.size > size - 1 { bin.count } else { 0 }) >= 0
+  prove all.bins[at..].sum(bin => if bin.size > size - 1 { bin.count } else { 0 })
+    == all.bins[at..].sum(bin => bin.count)
+}
+
+pub proof fn fewer_above_a_larger_size(all: Histogram, low: Int, high: Int) {
+  claim if low <= high { all.requests_above(high) <= all.requests_above(low) }
 }
 
 // The words before any comment.

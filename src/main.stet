@@ -87,6 +87,10 @@ fn without_large(requests: Histogram, options: Options) -> Histogram {
       == requests.bins.filter(bin => options.max_size is not some(limit) or bin.size <= limit.bytes)
   }
 
+  claim if succeeds {
+    is_said_once("--max-size", requests.requests - result.requests)
+  }
+
   limit = options.max_size else return requests
   kept = requests.up_to(limit.bytes) else fail refusal("every request is above --max-size")
   left_out = requests.requests - kept.requests
@@ -100,18 +104,50 @@ data Kept { requests: Histogram, max_size: Int? }
 
 // An allocator tells requests apart only by size, so this leaves out all of a size or none of it.
 fn trim(take requests: Histogram, options: Options) -> Kept {
-  // The limit is the user's own, unless a size that was trimmed would be within it.
+  claim fails == (options.trim >= requests.requests)
+
+  // A size is kept, whole, just if it and the larger ones have too many requests to spare.
+  claim if succeeds {
+    result.requests.bins
+      == requests.bins.filter(bin => requests.requests_above(bin.size - 1) > options.trim)
+  }
+
+  // No more than were allowed are left out, and each is larger than all that are kept.
+  claim if succeeds {
+    0 <= requests.requests - result.requests.requests <= options.trim
+  }
+
+  claim if succeeds {
+    every bin in requests.bins {
+      result.requests.bins.has(bin) or every kept in result.requests.bins { kept.size < bin.size }
+    }
+  }
+
+  claim if succeeds {
+    is_said_once("--trim", requests.requests - result.requests.requests)
+  }
+
+  // The limit is one below the smallest size that was trimmed, or else is --max-size.
   claim if succeeds {
     if result.requests == requests {
       result.max_size == options.max_size?.bytes
     } else {
-      any bin in requests.bins { result.max_size == bin.size - 1 }
+      result.max_size is some(limit)
+        and requests.bins.any(bin => bin.size == limit + 1)
+        and result.requests.bins == requests.bins.filter(bin => bin.size <= limit)
     }
   }
 
   if options.trim >= requests.requests { fail refusal("--trim would leave no requests") }
 
   largest = requests.largest_after_trim(options.trim)
+  prove every bin in requests.bins {
+    (bin.size <= largest) == (requests.requests_above(bin.size - 1) > options.trim)
+  } by {
+    histogram.fewer_above_a_larger_size(requests, bin.size - 1, largest - 1)
+    histogram.fewer_above_a_larger_size(requests, largest, bin.size - 1)
+  }
+
   first_stray = requests.bins.first_where(bin => bin.size > largest)
     else return Kept { requests, max_size: options.max_size?.bytes }
 
@@ -121,7 +157,19 @@ fn trim(take requests: Histogram, options: Options) -> Kept {
 }
 
 fn say_left_out(option: Str, count: Int) {
+  claim Log.line.calls.size == 1
+
   Log.line("sizeclass: requests left out by {system.unquoted_line(option)}: {count}")
+}
+
+// Whether just one line has given that number for the option, or none has if it's 0.
+spec fn is_said_once(option: Str, left_out: Int) -> Bool {
+  if left_out == 0 {
+    say_left_out never called
+  } else {
+    say_left_out.calls.size == 1
+      and any say_left_out(name, count) returned _ { name == option and count == left_out }
+  }
 }
 
 fn make_design(kept: Kept, options: Options) -> Design {
@@ -269,6 +317,15 @@ fn run(options: Options) {
         made == plan
           and every bin in all.bins { (bin.size <= plan.max_request()) == counted.bins.has(bin) }
       }
+    }
+  }
+
+  // Two steps each say how many requests they left out, and the report's rows have all the rest.
+  claim without_large.calls.size <= 1 and trim.calls.size <= 1
+  claim never uses say_left_out except [without_large, trim]
+  claim before report.of(plan, _) {
+    any trim(_, _) returned kept {
+      plan.classes.sum(class => class.usage.requests) == kept.requests.requests
     }
   }
 
