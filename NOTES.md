@@ -55,9 +55,8 @@
   largest class times that count is above 2^60.
 - A table entry takes one byte for up to 256 classes, two for up to 65,536, and otherwise four.
 - The number of requests that `--max-size` left out goes to standard error, if there were any.
-- `--trim` leaves out all the requests of a size or none. It stops at the first size, from the
-  largest down, that would take it past N.
-- If `--trim` left any out, SIZE_CLASS_MAX is at most one less than the smallest of them.
+- N in `--trim` is read like the one in `--classes`. It takes no unit, and one of 2^63 or more is
+  refused as out of range.
 - If `--max-size` leaves no requests, the refusal is its own, whatever `--trim` is. If it leaves some,
   its line comes before a refusal by `--trim`.
 - The test is refused if one slab of a class with requests is larger than `--region`, or if both the

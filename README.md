@@ -33,7 +33,8 @@ lookup table of 376 bytes: class = table[(size + 7) >> 3]
 
 The header's `SIZE_CLASS_MAX` is the largest request that the classes are to serve. It's the smaller
 of the largest class and `--max-size`, which is never rounded and may be 0. Without `--max-size`,
-it's the largest class. The classes are aligned, so the largest can be above it.
+it's the largest class. Either way, it's lowered if need be to one less than the smallest size that
+`--trim` left out. The classes are aligned, so the largest can be above it.
 
 Each line of the file, or of standard input, is `SIZE COUNT`, or just `SIZE` for one request. Sizes
 may repeat and come in any order, and `#` begins a comment.
@@ -45,6 +46,7 @@ may repeat and come in any order, and `#` begins a comment.
 | `--require` | | Sizes that must be classes, such as `64,4K,32K`. It may be repeated |
 | `--max-step` | | The most that a class may exceed the one before it, as a percentage |
 | `--max-size` | | Leaves out larger requests, for a page allocator to serve |
+| `--trim` | 0 | Leaves out up to this many more requests, largest first |
 | `--page` | 4K | The size of a page |
 | `--max-pages` | 16 | The most pages in a slab, unless one block needs more |
 | `--max-table` | 64K | The largest lookup table to accept |
@@ -63,9 +65,27 @@ and with 3 if output was lost. A closed pipe ends it with 141, and running out o
 Designing for a million different sizes takes about a second, whatever the budget. The test takes
 about a second for each 2 GB or 100 million requests. If it has more than 100,000,000 requests, or
 "all slabs" is more than 2 GiB, it first says so on standard error. Only the requests that
-`--max-size` kept count.
+`--max-size` and `--trim` kept count.
 
     sizeclass: a long test is starting (requests: 100000001, bytes of slabs: 1600004096); --no-test skips it
+
+## Leaving out a few stray large requests
+`--trim N` leaves out up to N requests, largest first, for a page allocator to serve. N counts
+requests, and not lines or sizes. `--max-size` goes first, and `--trim` takes from what remains. The
+design, its limits and its test are all for the requests that are kept. If any were left out,
+standard error says how many:
+
+    out/sizeclass examples/heap.txt --trim 100
+    sizeclass: requests left out by --trim: 60
+
+An allocator tells requests apart only by their size, so `--trim` leaves out all the requests of a
+size or none, and stops at the first size that has too many. Here the 60 requests for 3000 bytes go,
+and the 95 for 1032 bytes stay until N is 155. `SIZE_CLASS_MAX` is below every size that was trimmed,
+even if a class that you required would hold it.
+
+If N is as many requests as remain, or more, the run is refused:
+
+    sizeclass: --trim would leave no requests
 
 ## Designing for requests that the histogram didn't see
 Each size in `--require` becomes a class. It has to be a positive multiple of the alignment, and is
@@ -102,7 +122,7 @@ seconds and 700 MB with one of 60 million.
 
 ## How far you can rely on it
 **Proved of any design that's printed,** for the options that were given and the requests that were
-read, less those above `--max-size`:
+read, less those that `--max-size` and `--trim` left out:
 - The lookup gives the smallest class that holds the request. Its table reaches the largest class,
   and is within `--max-table`.
 - Each class's row counts just the requests that it's the smallest fit for, and just what they lose.
@@ -112,7 +132,7 @@ read, less those above `--max-size`:
   `--max-pages` is, the number of sizes tried is at most about twice the square root of the class's
   requests. If it has none, its slab size follows the rule of an eighth, above.
 - For a header, a request that was read is at most `SIZE_CLASS_MAX` if and only if the design counted
-  it. This covers the requests above `--max-size` too.
+  it. This covers the requests that were left out too.
 
 Those proofs stop at the design's numbers. Writing them out as a report or a header is only tested.
 
@@ -121,6 +141,11 @@ Those proofs stop at the design's numbers. Writing them out as a report or a hea
   `--no-test`. If the test disagrees with it, the run exits with 1.
 - A run that refuses its input or fails its test prints nothing on standard output, and doesn't exit
   with 0.
+- `--trim` leaves out at most N requests, and each is larger than every request that's kept. It leaves
+  out as many whole sizes as N allows, and refuses only if N is as many requests as remain, or more.
+- `--max-size` and `--trim` each give the number that they left out, once, unless it's 0, and the
+  report's rows add up to all the other requests. Putting those numbers into words, and the order of
+  the lines, are only tested.
 - By the time that the test sets up its region, a long test has been announced once, with its own
   numbers, and a short one hasn't. A run that's refused, or has `--no-test`, announces none.
 - In the test's allocator, no two live blocks share a byte. Each is aligned from the region's start,
@@ -156,11 +181,11 @@ tested, on generated files and on one of a million lines.
   textbook table.
 - That a design always passes its test, that the test counts the region's bytes rightly, and that
   nothing else panics.
-- Which runs are refused, and with what message. Two steps are proved: choosing the classes refuses
-  only the budget or sums above 2^60, and building the table refuses only if those classes can't have
-  one that's small enough. Other classes that lose just as few bytes might have had one. The refusal
-  of a table before the search, with `--max-step`, is only tested.
-- The announcement's wording, that it follows the line about requests that were left out, that it
+- Which runs are refused, and with what message. Besides `--trim`, two steps are proved: choosing the
+  classes refuses only the budget or sums above 2^60, and building the table refuses only if those
+  classes can't have one that's small enough. Other classes that lose just as few bytes might have had
+  one. The refusal of a table before the search, with `--max-step`, is only tested.
+- The announcement's wording, that it follows the lines about requests that were left out, that it
   comes through a pipe at once, and that it changes neither standard output nor the exit code.
 - Reading the options, and their defaults.
 - The printed report and header. Their sizes and counts are compared with a plain model's, on
