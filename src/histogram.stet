@@ -136,14 +136,6 @@ proof fn above_by_position(all: Histogram, at: Int) {
   require 0 <= at < all.bins.size
   claim all.requests_above(all.bins[at].size) <= all.bins[at + 1..].sum(bin => bin.count)
   claim all.requests_above(all.bins[at].size - 1) >= all.bins[at..].sum(bin => bin.count)
-
-  size = all.bins[at].size
-  prove all.bins[..at + 1].sum(bin => if bin.size > size { bin.count } else { 0 }) == 0
-  prove all.bins[at + 1..].sum(bin => if bin.size > size { bin.count } else { 0 })
-    <= all.bins[at + 1..].sum(bin => bin.count)
-  prove all.bins[..at].sum(bin => if bin.size > size - 1 { bin.count } else { 0 }) >= 0
-  prove all.bins[at..].sum(bin => if bin.size > size - 1 { bin.count } else { 0 })
-    == all.bins[at..].sum(bin => bin.count)
 }
 
 pub proof fn fewer_above_a_larger_size(all: Histogram, low: Int, high: Int) {

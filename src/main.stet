@@ -288,8 +288,9 @@ fn run(options: Options) {
   }
 
   claim before trim(requests, given) { without_large returned requests and given == options }
+  claim before Design.new(_, limits) { is_asked_for(limits, options) }
   claim before Design.new(requests, limits) {
-    is_asked_for(limits, options) and any trim(_, _) returned kept {
+    any trim(_, _) returned kept {
       requests == kept.requests and limits.max_size == kept.max_size
     }
   }
