@@ -121,6 +121,18 @@ sizes. A million different sizes take about two seconds with a table of a millio
 seconds and 700 MB with one of 60 million.
 
 ## How far you can rely on it
+**Checked on every run.** The search for the classes isn't proved. The program checks its answer, and
+panics if the check fails. It's proved that classes pass that check only if:
+- They're aligned, are within the budget, hold every request that's kept, include every required size
+  and keep each step within `--max-step`.
+- No other such choice loses fewer bytes, or as few with fewer classes.
+- With `--max-step`, no size up to the largest class loses more than the alignment or that percentage
+  of itself, whichever is more.
+
+The loss without `--require` and `--max-step` comes from a second search, which is checked in the same
+way. Unless you pass `--no-test`, the run also checks that the bytes requested, lost to rounding and
+unused, as counted in the region's memory, are exactly those predicted.
+
 **Proved of any design that's printed,** for the options that were given and the requests that were
 read, less those that `--max-size` and `--trim` left out:
 - The lookup gives the smallest class that holds the request. Its table reaches the largest class,
@@ -132,62 +144,56 @@ read, less those that `--max-size` and `--trim` left out:
   `--max-pages` is, the number of sizes tried is at most about twice the square root of the class's
   requests. If it has none, its slab size follows the rule of an eighth, above.
 - For a header, a request that was read is at most `SIZE_CLASS_MAX` if and only if the design counted
-  it. This covers the requests that were left out too.
+  it. This covers the requests that were left out too. It's only tested that `SIZE_CLASS_MAX`
+  never goes past `--max-size` or the end of the table.
 
 Those proofs stop at the design's numbers. Writing them out as a report or a header is only tested.
 
 **Proved of a run:**
 - In either format, a design is printed only after it has passed its test, unless you pass
-  `--no-test`. If the test disagrees with it, the run exits with 1.
-- A run that refuses its input or fails its test prints nothing on standard output, and doesn't exit
-  with 0.
+  `--no-test`. If the test reports a disagreement, the run exits with 1.
+- Once its options have been accepted, a run that's refused or fails its test prints nothing on
+  standard output, and doesn't exit with 0.
 - `--trim` leaves out at most N requests, and each is larger than every request that's kept. It leaves
   out as many whole sizes as N allows, and refuses only if N is as many requests as remain, or more.
-- `--max-size` and `--trim` each give the number that they left out, once, unless it's 0, and the
-  report's rows add up to all the other requests. Putting those numbers into words, and the order of
-  the lines, are only tested.
+- `--max-size` and `--trim` each say once how many requests they left out, if there were any. The
+  classes' rows add up to all the other requests.
 - By the time that the test sets up its region, a long test has been announced once, with its own
   numbers, and a short one hasn't. A run that's refused, or has `--no-test`, announces none.
 - In the test's allocator, no two live blocks share a byte. Each is aligned from the region's start,
   is large enough for its request and lies inside a slab of its class, and the slabs are apart and
   inside the region.
 
-**Proved of choosing the classes:** the budget is refused only if no choice within it meets the
-options, and no budget below the one that's named would do. Putting that number in the message, and
-that it's then enough, are only tested.
+**Proved of refusals:**
+- Choosing the classes fails only if no choice within the budget meets the options, or if the largest
+  class times the number of requests is above 2^60.
+- When the budget is refused, no budget below the one that's named would do. That the named one is
+  enough is only tested.
+- Once the classes are chosen, their table is refused only if it's above `--max-table` with every shift
+  that they allow. Other classes that lose just as few bytes might have had one that fits.
+
+With `--max-step`, a table can also be refused before the search, and the budget along with it.
+Deciding when to give those two refusals is only tested.
 
 **Proved of each step of reading:**
-- A line is parsed if and only if, before any comment, it has at most two decimal numbers of up to
-  2^60, and there's no CR in the middle of it. It then adds just the requests that it spells, unless
-  the total would pass 2^60. A line that's refused ends the run.
+- A line is accepted if and only if it has no CR in the middle, has nothing before any comment but up
+  to two decimal numbers, and takes neither a number nor the total count past 2^60. It then adds just
+  the requests that it spells. A line that's refused ends the run.
 - The histogram has exactly the requests that were added, for each size.
 
 Those proofs stop at one line. Splitting the input into lines, and passing each on once, is only
 tested, on generated files and on one of a million lines.
 
-**Checked on every run:**
-- The classes are aligned, are within the budget, hold every request, include every required size
-  and keep each step within `--max-step`. No other such choice loses fewer bytes, or as few with fewer
-  classes. The search isn't proved. It hands over its table as evidence, and the program panics
-  unless a check accepts that. The check is proved to accept only a best choice.
-- With `--max-step`, no size up to the largest class loses more than the alignment or that percentage
-  of itself. That's proved to follow from the same check.
-- The loss without the two options comes from a second search, which has to pass that check too.
-- Unless you pass `--no-test`, the bytes that are requested, lost to rounding and unused, as counted
-  in the region's memory, are exactly those predicted.
-
 **Only tested:**
 - That the search always passes its check. It's compared with trying every subset, and with the
   textbook table.
-- That a design always passes its test, that the test counts the region's bytes rightly, and that
-  nothing else panics.
-- Which runs are refused, and with what message. Besides `--trim`, two steps are proved: choosing the
-  classes refuses only the budget or sums above 2^60, and building the table refuses only if those
-  classes can't have one that's small enough. Other classes that lose just as few bytes might have had
-  one. The refusal of a table before the search, with `--max-step`, is only tested.
-- The announcement's wording, that it follows the lines about requests that were left out, that it
-  comes through a pipe at once, and that it changes neither standard output nor the exit code.
-- Reading the options, and their defaults.
+- That the test makes every request, counts the region's bytes rightly and reports any disagreement.
+- That a design always passes its test, and that nothing else panics.
+- Which runs are refused, beyond what's proved above.
+- The text of the lines on standard error, including the numbers written in them, and their order.
+- That a long test's announcement comes through a pipe at once, and changes neither standard output
+  nor the exit code.
+- Reading the options, their defaults, and refusing a bad one.
 - The printed report and header. Their sizes and counts are compared with a plain model's, on
   generated histograms and options. The header is compiled, and its lookup is tried on every size.
   An allocator that goes by a generated header loses just the bytes that it says.
