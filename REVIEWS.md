@@ -38,3 +38,40 @@ The first three are gaps that README.md or NOTES.md already names.
   follows from allowing a last line with no line ending.
 - `0 1152921504606846976`, with `-a 1 --page 1 --max-pages 9223372036854775807 --no-test`, takes 57 s.
   No real heap is like that: 10^12 requests with the same `--max-pages` take 0.01 s.
+
+## 2027-01-07, of 8ae668c, where the last review didn't look
+**No bug was found.** I read the program's code, and tried all of this on the built program:
+- About 3,500 generated runs with up to 1,500 aligned sizes, many ties and sums near 2^60, against
+  the textbook table over every aligned size. Losses, classes' counts, rows, slabs, SIZE_CLASS_MAX
+  and the smallest budget agreed. The two refusals that were only plausible before are exact: 2,990
+  designs passed with `--max-table` at their table's size, and were refused at one byte less. So did
+  2,287 with `--region` at or a little above their largest slab, and at one byte below it.
+- 1,500 refusals before the search, word for word, with "or more" and the budget's line. Slabs for
+  empty classes in 300 runs, on pages from 16 bytes to 1G.
+- 1,500 histograms that were shuffled and split into one request a line, which changed no header.
+  On each, `--trim` gave the same header as the matching `--max-size`.
+- Ten shapes of a million sizes, such as power laws and saw teeth, with steps down to 0.01%. None
+  took over 3 s. Also 200 million lines through a pipe (8 s), a line of 200 MB, 100,000 required
+  sizes, and a header of 210 MB.
+- Signals while it reads, tests and prints, including being stopped and continued. None made it
+  exit with 0 on part of the input or the output.
+- A writer or a reader that stalls for two minutes, a named pipe, non-blocking pipes, a terminal,
+  a socket that's reset, closed input, a folder, UTF-16, gzip, NULs, odd file names, and a limit on
+  the output file's size.
+- About 50 spellings of a size, such as `1KB`, `.5K` and `4.35e2`, and repeated or joined options.
+
+### For the owner to decide
+The last review's four points still stand, since the code hasn't changed. One more:
+1. **A count of requests left out can be lost, with exit 0.** Give it `24 100` and `99`, with
+   `--trim 1 2>/dev/full`. The line about `--trim` can't be written, and nothing else says that a
+   request was left out. README.md gives exit 3 "if output was lost", which holds only of standard
+   output. Most commands treat standard error this way.
+
+### Noticed, and not counted as bugs
+- Every header has the same guard and names. If a C file includes two designs, the second is
+  skipped without a warning.
+- Apart from `--require`, an option that's given twice takes its last value, and a size drops any
+  fraction of a byte. So `--max-size 1.1K` is 1126. README.md and NOTES.md mention neither.
+- A tiny region with a huge number of classes slows the test, and that isn't announced. `16 3000000`
+  takes 8 s with `--require 1000000 --max-step 0 -n 65536 --max-table 1M --region 256 --page 256
+  --max-pages 1`. No real design is like that.
