@@ -1012,3 +1012,65 @@ test "--trim agrees with a plain model, and every request is accounted for" (see
     expect promised == [rows.sum(row => row[3]), kept.sum()]
   })
 }
+
+fn lowered_limit(limit: Int, required: Int) -> Text {
+  "sizeclass: --trim lowered the limit to {limit}, below the required size {required}\n"
+}
+
+test "--trim says when it cuts the required range short" with scenarios {
+  // The options, the stray request, and what follows the count on standard error.
+  (options, stray, said) = each(
+    ("--require 32K", "5000 1", lowered_limit(4999, 32_768)),
+    ("--require 32K --max-step 25 -n 40", "5000 1", lowered_limit(4999, 32_768)),
+    ("--require 256,64 --format c", "256 1", lowered_limit(255, 256)),
+    ("--require 256,64 --format c", "257 1", ""),
+    ("--require 32K --max-size 8K", "5000 1", lowered_limit(4999, 32_768)),
+  )
+
+  with_tool(() => {
+    result = run_command("--trim 1 {options}", input: "24 300\n{stray}\n")
+    expect result.exit_code == 0 and result.stderr == left_out_by("--trim", 1) + said
+  })
+}
+
+test "a header whose largest required size was trimmed, worked by hand" with scenarios {
+  expected = """
+    /* Written by sizeclass. Rounding loses 2400 bytes, on top of 7200 requested. */
+    #ifndef SIZE_CLASSES_H
+    #define SIZE_CLASSES_H
+
+    #include <stdint.h>
+
+    #define SIZE_CLASS_COUNT 3
+    #define SIZE_CLASS_MAX 255
+    #define SIZE_CLASS_ALIGNMENT 16
+    #define SIZE_CLASS_PAGE 4096
+
+    static const uint64_t size_class_bytes[3] = \{
+      32, 64, 256,
+    };
+
+    static const uint64_t size_class_pages[3] = \{
+      1, 1, 1,
+    };
+
+    static const uint8_t size_class_table[9] = \{
+      0, 0, 1, 2, 2, 2, 2, 2, 2,
+    };
+
+    /* Returns the smallest class that holds size, which must be at most SIZE_CLASS_MAX. */
+    static inline unsigned size_class_of(uint64_t size) \{
+      return size_class_table[(size + 31) >> 5];
+    }
+
+    #endif
+
+    """
+  with_tool(() => {
+    expect run_command("--trim 3 --require 256,64 --format c", input: "24 300\n256 1\n900 2\n")
+      == CommandResult {
+        stdout: expected,
+        stderr: left_out_by("--trim", 3) + lowered_limit(255, 256),
+      }
+  })
+}
