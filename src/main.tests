@@ -1074,3 +1074,65 @@ test "a header whose largest required size was trimmed, worked by hand" with sce
       }
   })
 }
+
+// A run that has at least one request left after its options. The sizes are close together, so the
+// limit often falls on or beside a class.
+data DrawnRun {
+  requests: List<Int>,
+  within: List<Int>,  // Those that --max-size keeps.
+  kept: List<Int>,    // Those that --trim keeps too.
+  required: List<Int>,
+  options: Text,
+}
+
+fn draw_run(seed: u32) -> DrawnRun {
+  var rng = random.new(seed), requests = List<Int>()
+  for _ in 0..=rng.below(10) { requests.grow_by(1 + rng.below(4), rng.below(40)) }
+
+  max_size: Int? = if rng.below(2) == 0 { none } else { requests[0] + rng.below(20) }
+  within = requests.filter(size => size <= (max_size else size))
+  spare = rng.below(within.size)
+  alignment = 1 << rng.below(5)
+  required = List.filled_by(rng.below(4), _ => alignment * (1 + rng.below(48 / alignment)))
+
+  var options = "-a {alignment} --page 64 --trim {spare}"
+  if max_size is some(bytes) { options.add(" --max-size {bytes}") }
+  for size in required { options.add(" --require {size}") }
+  if rng.below(3) == 0 { options.add(" --max-step 100") }
+
+  DrawnRun { requests, within, kept: plain.trim(within, spare), required, options }
+}
+
+fn DrawnRun.run_with(self, more_options: Str) -> CommandResult {
+  run_command("{@options} {more_options}", input: one_per_line(@requests))
+}
+
+fn limit_in(header: Str) -> Int {
+  numbers_in(part_of(header, "#define SIZE_CLASS_MAX", "\n"))[0][0]
+}
+
+// All that --trim should write, given the header's limit.
+fn said_by_trim(within: [Int], kept: [Int], required: [Int], limit: Int) -> Text {
+  if kept == within { return "" }
+
+  unserved = required.filter(size => size > limit)
+  left_out_by("--trim", within.size - kept.size)
+    + if unserved.max() is some(size) { lowered_limit(limit, size) } else { "" }
+}
+
+test "what --trim did is said in either format, and before any refusal" (seed: u32) with scenarios {
+  drawn = draw_run(seed)
+  with_tool(() => {
+    header = drawn.run_with("--format c")
+    said = left_out_by("--max-size", drawn.requests.size - drawn.within.size)
+      + said_by_trim(drawn.within, drawn.kept, drawn.required, limit_in(header.stdout))
+    for result in [header, drawn.run_with("")] {
+      expect result.exit_code == 0 and result.stderr == said
+    }
+
+    for (options, reason) in [("--max-table 1", "the lookup table"), ("--region 1", "a slab")] {
+      result = drawn.run_with(options)
+      expect result.exit_code == 2 and result.stderr.starts_with("{said}sizeclass: {reason}")
+    }
+  })
+}
