@@ -1,13 +1,8 @@
 # Notes
 
-## Open question
-- The ticket for `--trim` doesn't mention SIZE_CLASS_MAX, and rule 7 still has to hold. A header can't
-  serve some requests of a size and not others, so `--trim` never splits a size, in either format.
-  With `24 300` and `5000 3`, `--trim 2` leaves out nothing, and says nothing. SIZE_CLASS_MAX also
-  stays below every size that was trimmed, even if a class that you required would hold it. Is that
-  what you want, or should exactly N go, at the cost of rule 7?
-
 ## Rules that must always hold
+"The limit" is the number that the header gives as SIZE_CLASS_MAX.
+
 1. Every request gets the smallest class that holds it, from one read of the table.
 2. No other aligned choice of classes that meets my options and budget loses fewer bytes to
    rounding, and I'm told to raise the budget only if there's no such choice.
@@ -24,6 +19,7 @@
 10. `--trim` leaves out at most N requests, and none of them is smaller than a request that's kept.
 11. The numbers left out on standard error and the requests in the report's rows add up to all the
     requests in my histogram.
+12. If `--trim` puts any size that I required above the limit, I'm told.
 
 ## Other rules
 - A request for 0 bytes gets the smallest class, and all of that block counts as waste.
@@ -61,7 +57,7 @@
   its line comes before a refusal by `--trim`.
 - The test is refused if one slab of a class with requests is larger than `--region`, or if both the
   heap and `--region` are above 2^48 bytes.
-- The line about a long test follows any line about requests that were left out. It isn't written in
+- The line about a long test follows any lines about `--max-size` and `--trim`. It isn't written in
   a run that's refused, even if that's for its slab or its region.
 - The test makes every request, and is never refused or cut short for its length.
 - A run that's refused, or whose test fails, prints nothing on standard output.

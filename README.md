@@ -31,10 +31,10 @@ lookup table of 376 bytes: class = table[(size + 7) >> 3]
 
     out/sizeclass examples/heap.txt --format c > tmp/size_classes.h
 
-The header's `SIZE_CLASS_MAX` is the largest request that the classes are to serve. It's the smaller
-of the largest class and `--max-size`, which is never rounded and may be 0. Without `--max-size`,
-it's the largest class. Either way, it's lowered if need be to one less than the smallest size that
-`--trim` left out. The classes are aligned, so the largest can be above it.
+The header's `SIZE_CLASS_MAX` is *the limit*: the largest request that the classes are to serve. It's
+the smaller of the largest class and `--max-size`, which is never rounded and may be 0. Without
+`--max-size`, it's the largest class. Either way, it's lowered if need be to one less than the
+smallest size that `--trim` left out. The classes are aligned, so the largest can be above it.
 
 Each line of the file, or of standard input, is `SIZE COUNT`, or just `SIZE` for one request. Sizes
 may repeat and come in any order, and `#` begins a comment.
@@ -81,7 +81,13 @@ standard error says how many:
 An allocator tells requests apart only by their size, so `--trim` leaves out all the requests of a
 size or none, and stops at the first size that has too many. Here the 60 requests for 3000 bytes go,
 and the 95 for 1032 bytes stay until N is 155. `SIZE_CLASS_MAX` is below every size that was trimmed,
-even if a class that you required would hold it.
+even if a class that you required would hold it. If any request was trimmed, and the limit is then
+below the largest required size, that's said straight after the count, in either format and even if
+the run is then refused:
+
+    out/sizeclass examples/heap.txt --trim 100 --require 4K
+    sizeclass: requests left out by --trim: 60
+    sizeclass: --trim lowered the limit to 2999, below the required size 4096
 
 If N is as many requests as remain, or more, the run is refused:
 

@@ -49,6 +49,8 @@ Options is cli.Cli {
   format as "--format"
 }
 
+fn Options.required_sizes(self) -> List<Int> { @required.flat_map(list => list.sizes) }
+
 type Format = report | c
 type Whole = Int where it >= 0, "must be at least 0"
 type Positive = Int where it >= 1, "must be at least 1"
@@ -153,7 +155,18 @@ fn trim(take requests: Histogram, options: Options) -> Kept {
 
   kept = requests.up_to(largest) else panic("the largest size that remains has requests")
   say_left_out("--trim", requests.requests - kept.requests)
-  Kept { requests: kept, max_size: first_stray.size - 1 }
+
+  // A required size is a class, so if it's above this, the design's limit will be just this.
+  max_size = first_stray.size - 1
+  if options.required_sizes().max() is some(required) and max_size < required {
+    say_limit_lowered(max_size, required)
+  }
+
+  Kept { requests: kept, max_size }
+}
+
+fn say_limit_lowered(limit: Int, required: Int) {
+  Log.line("sizeclass: --trim lowered the limit to {limit}, below the required size {required}")
 }
 
 fn say_left_out(option: Str, count: Int) {
@@ -178,7 +191,7 @@ fn make_design(kept: Kept, options: Options) -> Design {
   // Both are powers of two, and the page is the larger.
   prove options.page.bytes % options.align.bytes == 0
 
-  var required = options.required.flat_map(list => list.sizes)
+  var required = options.required_sizes()
   required.sort()
   required.dedup()
 

@@ -991,22 +991,24 @@ test "--trim agrees with a plain model, and every request is accounted for" (see
   spare = rng.below(within.size)
   kept = plain.trim(within, spare)
   rules = ["-n 1", "-n 4", "-n 3 --require 128", "-n 9 --max-step 100"][rng.below(4)]
+  required: List<Int> = if rules.contains("--require") { [128] } else { [] }
   common = "-a {1 << rng.below(6)} --page 64 {rules}"
   (options, input) = ("{common} --max-size {limit} --trim {spare}", one_per_line(requests))
   with_tool(() => {
     printed = run_command(options, input: input)
-    expect printed == CommandResult {
-      stdout: run_command(common, input: one_per_line(kept)).stdout,
-      stderr: left_out_by("--max-size", requests.size - within.size)
-        + left_out_by("--trim", within.size - kept.size),
-    }
-
-    rows = numbers_in(part_of(printed.stdout, "slabs\n", "\n\n"))
-    expect numbers_in(printed.stderr).join([]).sum() + rows.sum(row => row[2]) == requests.size
-
     header = run_command("{options} --format c", input: input)
     numbers = numbers_in(part_of(header.stdout, "/*", "static"))
     (promised, size_class_max) = (numbers[0], numbers[2][0])
+    expect printed == CommandResult {
+      stdout: run_command(common, input: one_per_line(kept)).stdout,
+      stderr: left_out_by("--max-size", requests.size - within.size)
+        + said_by_trim(within, kept, required, size_class_max),
+    }
+
+    rows = numbers_in(part_of(printed.stdout, "slabs\n", "\n\n"))
+    counts = printed.stderr.lines().filter(line => line.contains("left out")).join("\n")
+    expect numbers_in(counts).join([]).sum() + rows.sum(row => row[2]) == requests.size
+
     expect header.stderr == printed.stderr
     expect requests.filter(size => size <= size_class_max) == kept
     expect promised == [rows.sum(row => row[3]), kept.sum()]
