@@ -1138,3 +1138,97 @@ test "what --trim did is said in either format, and before any refusal" (seed: u
     }
   })
 }
+
+fn limit_line(limit: Int) -> Text { "the classes serve only requests of at most {limit} bytes\n" }
+
+test "a report ends with the limit, if that's below the largest class" with scenarios {
+  design = """
+    1 class, aligned to 16, on pages of 4096
+    class  size  requests  rounding  pages/slab  blocks/slab  slabs
+        0   112      1000     12000           1           36     28
+
+    bytes             predicted  measured    share
+    requested            100000    100000   87.19%
+    lost to rounding      12000     12000   10.46%
+    unused in slabs        2688      2688    2.34%
+    all slabs            114688    114688  100.00%
+    measured in a region of 114688 bytes, in 1 round
+
+    lookup table of 8 bytes: class = table[(size + 15) >> 4]
+      0*8
+
+    """
+  (option, value, stray, ending) = each(
+    ("--trim", 50, 105, limit_line(104)),
+    ("--trim", 50, 112, limit_line(111)),
+    ("--trim", 50, 113, ""),
+    ("--max-size", 100, 105, limit_line(100)),
+    ("--max-size", 112, 113, ""),
+  )
+
+  with_tool(() => {
+    expect run_command("{option} {value}", input: "100 1000\n{stray} 50\n")
+      == CommandResult { stdout: design + ending, stderr: left_out_by(option, 50) }
+  })
+}
+
+test "an untested report gives the limit too" with scenarios {
+  expected = """
+    2 classes, aligned to 16, on pages of 4096
+    class  size  requests  rounding  pages/slab  blocks/slab  slabs
+        0    32       300      2400           1          128      3
+        1   112      1000     12000           1           36     28
+
+    bytes             predicted  measured    share
+    requested            107200         -   84.43%
+    lost to rounding      14400         -   11.34%
+    unused in slabs        5376         -    4.23%
+    all slabs            126976         -  100.00%
+    not tested
+
+    lookup table of 8 bytes: class = table[(size + 15) >> 4]
+      0*3 1*5
+    the classes serve only requests of at most 111 bytes
+
+    """
+  with_tool(() => {
+    expect run_command("--max-size 111 --no-test", input: "24 300\n100 1000\n112 50\n")
+      == CommandResult { stdout: expected, stderr: left_out_by("--max-size", 50) }
+  })
+}
+
+test "a report gives a limit that's below a required class" with scenarios {
+  expected = """
+    2 classes, aligned to 16, on pages of 4096
+    class   size  requests  rounding  pages/slab  blocks/slab  slabs
+        0     32       300      2400           1          128      3
+        1  32768         0         0           8            1      0
+
+    bytes             predicted  measured    share
+    requested              7200      7200   58.59%
+    lost to rounding       2400      2400   19.53%
+    unused in slabs        2688      2688   21.88%
+    all slabs             12288     12288  100.00%
+    measured in a region of 12288 bytes, in 1 round
+    without --require and --max-step, rounding would lose 2400 bytes
+
+    lookup table of 1025 bytes: class = table[(size + 31) >> 5]
+      0*2 1*1023
+    the classes serve only requests of at most 4999 bytes
+
+    """
+  with_tool(() => {
+    expect run_command("--trim 1 --require 32K", input: "24 300\n5000 1\n") == CommandResult {
+      stdout: expected,
+      stderr: left_out_by("--trim", 1) + lowered_limit(4999, 32_768),
+    }
+  })
+}
+
+test "the limit is in \"bytes\" whatever its number, even if nothing was left out" with scenarios {
+  limit = each(0, 1)
+  with_tool(() => {
+    expect run_command("--max-size {limit}", input: "0 5\n")
+      == CommandResult { stdout: run_command("", input: "0 5\n").stdout + limit_line(limit) }
+  })
+}
