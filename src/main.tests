@@ -1083,6 +1083,7 @@ data DrawnRun {
   requests: List<Int>,
   within: List<Int>,  // Those that --max-size keeps.
   kept: List<Int>,    // Those that --trim keeps too.
+  max_size: Int?,
   required: List<Int>,
   options: Text,
 }
@@ -1102,7 +1103,7 @@ fn draw_run(seed: u32) -> DrawnRun {
   for size in required { options.add(" --require {size}") }
   if rng.below(3) == 0 { options.add(" --max-step 100") }
 
-  DrawnRun { requests, within, kept: plain.trim(within, spare), required, options }
+  DrawnRun { requests, within, kept: plain.trim(within, spare), max_size, required, options }
 }
 
 fn DrawnRun.run_with(self, more_options: Str) -> CommandResult {
@@ -1230,5 +1231,33 @@ test "the limit is in \"bytes\" whatever its number, even if nothing was left ou
   with_tool(() => {
     expect run_command("--max-size {limit}", input: "0 5\n")
       == CommandResult { stdout: run_command("", input: "0 5\n").stdout + limit_line(limit) }
+  })
+}
+
+// It serves up to the table's end, unless the report names a limit.
+test "an allocator that goes by the report serves what was counted, and loses what it says" (
+  seed: u32,
+) with scenarios {
+  drawn = draw_run(seed)
+  with_tool(() => {
+    printed = drawn.run_with("").stdout
+    sizes = numbers_in(part_of(printed, "slabs\n", "\n\n")).map(row => row[1])
+    step = 1 << numbers_in(part_of(printed, ">> ", "]"))[0][0]
+    entries = expand_runs(part_of(printed, "]\n", "the classes"))
+    table_end = (entries.size - 1) * step
+    limit = if printed.cut_text("at most").1 is some(rest) {
+      numbers_in(rest)[0][0]
+    } else {
+      table_end
+    }
+
+    served = drawn.requests.filter(size => size <= limit)
+    expect served == drawn.kept
+    expect served.sum(size => sizes[entries[size.ceil_div(step)]] - size)
+      == numbers_in(part_of(printed, "lost to", "\n"))[0][0]
+
+    expect limit == limit_in(drawn.run_with("--format c").stdout)
+    expect limit <= table_end and limit <= (drawn.max_size else limit)
+    expect printed.ends_with(limit_line(limit)) == (limit < sizes[sizes.size - 1])
   })
 }
