@@ -10,8 +10,8 @@
 4. The waste that's predicted is exactly the waste that's measured in the region.
 5. No two live blocks share a byte, and each is aligned and inside its slab.
 6. No line of my histogram is misread or silently dropped.
-7. A request in my histogram is at most SIZE_CLASS_MAX if and only if the design counted it. So an
-   allocator that goes by the header loses exactly the bytes that the header says.
+7. A request in my histogram is at most the limit if and only if the design counted it. So an
+   allocator that goes by the header, or by the report, loses exactly the bytes that it says.
 8. A long test says so before it starts, and that changes neither standard output nor the exit code.
 9. Every size that I require is a class, and no step is above my bound. So with `--max-step`, no
    request up to SIZE_CLASS_MAX, seen or not, loses more than the alignment or that percentage of its
@@ -20,6 +20,7 @@
 11. The numbers left out on standard error and the requests in the report's rows add up to all the
     requests in my histogram.
 12. If `--trim` puts any size that I required above the limit, I'm told.
+13. The limit is never above `--max-size`, or past the end of the table.
 
 ## Other rules
 - A request for 0 bytes gets the smallest class, and all of that block counts as waste.

@@ -35,6 +35,9 @@ The header's `SIZE_CLASS_MAX` is *the limit*: the largest request that the class
 the smaller of the largest class and `--max-size`, which is never rounded and may be 0. Without
 `--max-size`, it's the largest class. Either way, it's lowered if need be to one less than the
 smallest size that `--trim` left out. The classes are aligned, so the largest can be above it.
+Whenever it is, the report ends with one more line, straight after the table's entries:
+
+    the classes serve only requests of at most 104 bytes
 
 Each line of the file, or of standard input, is `SIZE COUNT`, or just `SIZE` for one request. Sizes
 may repeat and come in any order, and `#` begins a comment.

@@ -218,9 +218,11 @@ fn least_waste(requests: Histogram, alignment: Int, budget: Int) -> Int {
 
 pub fn Design.sizes(self) -> List<Int> { @classes.map(class => class.size) }
 
+pub fn Design.largest_class(self) -> Int { @classes[@classes.size - 1].size }
+
 // The largest request that the classes are to serve. Alignment can put a class above it.
 pub fn Design.max_request(self) -> Int {
-  largest = @classes[@classes.size - 1].size
+  largest = @largest_class()
   min(largest, @constraints.max_size else largest)
 }
 

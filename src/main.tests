@@ -318,7 +318,8 @@ test "every number that's printed agrees with a plain model" (seed: u32) with sc
 
 test "requests above --max-size are left out, and counted" with scenarios {
   with_tool(() => {
-    expect run_command("in --max-size 1000") == run_command("in")
+    expect run_command("in --max-size 1000")
+      == CommandResult { stdout: run_command("in").stdout + limit_line(1000) }
     expect run_command("in --max-size 99") == CommandResult {
       stdout: run_command("", input: "8 100\n24 50\n30 40\n").stdout,
       stderr: "sizeclass: requests left out by --max-size: 11\n",
@@ -461,7 +462,7 @@ test "a test that's skipped or refused isn't announced, nor are requests that we
     expect run_command("--region {1 << 49}", input: long)
       == refused("a region of {1 << 49} bytes can't be addressed: lower --region")
     expect run_command("--max-size 8", input: long + "8\n") == CommandResult {
-      stdout: run_command("", input: "8\n").stdout,
+      stdout: run_command("", input: "8\n").stdout + limit_line(8),
       stderr: "sizeclass: requests left out by --max-size: {1 << 50}\n",
     }
   })
@@ -999,13 +1000,14 @@ test "--trim agrees with a plain model, and every request is accounted for" (see
     header = run_command("{options} --format c", input: input)
     numbers = numbers_in(part_of(header.stdout, "/*", "static"))
     (promised, size_class_max) = (numbers[0], numbers[2][0])
+    rows = numbers_in(part_of(printed.stdout, "slabs\n", "\n\n"))
+    ending = if size_class_max < rows[rows.size - 1][1] { limit_line(size_class_max) } else { "" }
     expect printed == CommandResult {
-      stdout: run_command(common, input: one_per_line(kept)).stdout,
+      stdout: run_command(common, input: one_per_line(kept)).stdout + ending,
       stderr: left_out_by("--max-size", requests.size - within.size)
         + said_by_trim(within, kept, required, size_class_max),
     }
 
-    rows = numbers_in(part_of(printed.stdout, "slabs\n", "\n\n"))
     counts = printed.stderr.lines().filter(line => line.contains("left out")).join("\n")
     expect numbers_in(counts).join([]).sum() + rows.sum(row => row[2]) == requests.size
 

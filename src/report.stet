@@ -6,7 +6,7 @@ import ./trial { Trial }
 
 pub fn of(plan: Design, tested: Trial?) -> Text {
   summary = totals(plan.predicted(), tested) + baseline(plan)
-  [classes(plan), summary, lookup_table(plan.lookup)].join("\n")
+  [classes(plan), summary, lookup_table(plan.lookup) + served_limit(plan)].join("\n")
 }
 
 fn classes(plan: Design) -> Text {
@@ -70,6 +70,13 @@ fn lookup_table(table: Lookup) -> Text {
   for line in runs.chunks(12) { text.add("  {line.join(" ")}\n") }
 
   text
+}
+
+// The table reaches the largest class, which may hold requests that the design left out.
+fn served_limit(plan: Design) -> Text {
+  if plan.max_request() == plan.largest_class() { return "" }
+
+  "the classes serve only requests of at most {plan.max_request()} bytes\n"
 }
 
 // The report's numbers have no commas, so that a script can read them.

@@ -57,5 +57,5 @@ strays=$(awk '$1 > 500001 { count += $2 } END { print count }' wide)
 next=$(awk '$1 == 500001 { print $2 }' wide)
 head -n 500001 wide | "$PROGRAM" --no-test > plain
 "$PROGRAM" wide --trim $((strays + next - 1)) --no-test > trimmed 2> report
-cmp plain trimmed
+echo 'the classes serve only requests of at most 500001 bytes' | cat plain - | cmp - trimmed
 expect_line "^sizeclass: requests left out by --trim: $strays$"
