@@ -1263,3 +1263,31 @@ test "an allocator that goes by the report serves what was counted, and loses wh
     expect printed.ends_with(limit_line(limit)) == (limit < sizes[sizes.size - 1])
   })
 }
+
+fn refused_for_required(size: Str) -> CommandResult {
+  refused(
+    "the lookup table would take {size}: lower the largest size in --require, or raise --max-table"
+  )
+}
+
+test "a table that ends at a required size is refused with advice about --require" with scenarios {
+  (options, input, expected) = each(
+    ("--require 16,2M --max-size 1K", "24", refused_for_required("131073 bytes")),
+    ("--require 2M --max-step 25 -n 300", "24", refused_for_required("131073 bytes or more")),
+    ("--require 16,2M", "2097137", refused_for_required("131073 bytes")),
+    ("--require 16,2M", "2097153", refused_for_table("131074 bytes")),
+    ("--require 2M --max-step 25 -n 300", "2097153", refused_for_table("131074 bytes or more")),
+  )
+
+  with_tool(() => { expect run_command(options, input: input) == expected })
+}
+
+test "advice about --require follows a refusal of the budget" with scenarios {
+  with_tool(() => {
+    expect run_command("--require 2M --max-step 0", input: "24") == CommandResult {
+      exit_code: 2,
+      stderr: "sizeclass: at least 131072 classes are needed: raise --classes\n"
+        + refused_for_required("524292 bytes").stderr,
+    }
+  })
+}
