@@ -1291,3 +1291,22 @@ test "advice about --require follows a refusal of the budget" with scenarios {
     }
   })
 }
+
+// The same run with room for its table shows where that ends.
+test "a table's refusal names the option that its largest class comes from" (seed: u32)
+    with scenarios {
+  drawn = draw_run(seed)
+  with_tool(() => {
+    accepted = drawn.run_with("")
+    rows = numbers_in(part_of(accepted.stdout, "slabs\n", "\n\n"))
+    bytes = numbers_in(part_of(accepted.stdout, "lookup table of", ":"))[0][0]
+    expected = if drawn.required.has(rows[rows.size - 1][1]) {
+      refused_for_required("{bytes} bytes")
+    } else {
+      refused_for_table("{bytes} bytes")
+    }
+
+    expect drawn.run_with("--max-table {bytes - 1}")
+      == CommandResult { exit_code: 2, stderr: accepted.stderr + expected.stderr }
+  })
+}
