@@ -59,7 +59,10 @@ may repeat and come in any order, and `#` begins a comment.
 
 A design whose table is above `--max-table` is refused. Where choices of classes tie, any one of them
 may be taken, without regard to its table. So a run can be refused though other classes lose just as
-few bytes and have a table that fits. Raising `--max-table` gets past that.
+few bytes and have a table that fits. Raising `--max-table` gets past that. The refusal also advises
+setting `--max-size`, unless the largest class is a required size, which that can't lower:
+
+    sizeclass: the lookup table would take 131073 bytes: lower the largest size in --require, or raise --max-table
 
 It exits with 1 if the test disagrees with the design, with 2 if it refuses the input or the options,
 and with 3 if output was lost. A closed pipe ends it with 141, and running out of memory, as with a

@@ -204,18 +204,22 @@ fn make_design(kept: Kept, options: Options) -> Design {
     max_size: kept.max_size,
   }
 
+  ends_at_required = constraints.rules.end_at_required(kept.requests.largest())
   Design.new(kept.requests, constraints) catch e {
     fail refusal(match e {
       classes.OverBudget(budget) => over_budget(budget.needed)
       classes.TooManyBytes(_) => "the largest class times the number of requests is above 2^60"
-      lookup.TooLarge(table) => over_table("{table.bytes} bytes")
+      lookup.TooLarge(table) => over_table("{table.bytes} bytes", ends_at_required)
       design.TableTooLong(table) => {
         // If the budget is too small as well, the user needs to know both.
         if table.fewest_classes > options.classes {
           Log.line("sizeclass: {system.unquoted_line(over_budget(table.fewest_classes))}")
         }
 
-        over_table("{table.bytes} bytes{if table.may_be_more { " or more" } else { "" }}")
+        over_table(
+          "{table.bytes} bytes{if table.may_be_more { " or more" } else { "" }}",
+          ends_at_required,
+        )
       }
     })
   }
@@ -223,8 +227,9 @@ fn make_design(kept: Kept, options: Options) -> Design {
 
 fn over_budget(needed: Int) -> Text { "at least {needed} classes are needed: raise --classes" }
 
-fn over_table(size: Str) -> Text {
-  "the lookup table would take {size}: set --max-size, or raise --max-table"
+fn over_table(size: Str, ends_at_required: Bool) -> Text {
+  advice = if ends_at_required { "lower the largest size in --require" } else { "set --max-size" }
+  "the lookup table would take {size}: {advice}, or raise --max-table"
 }
 
 // A test is long if it has more than either of these.

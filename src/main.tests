@@ -580,8 +580,7 @@ test "required classes count against the budget and the limits" with scenarios {
   with_tool(() => {
     expect run_command("in -n 2 --require 32,64,32")
       == refused("at least 3 classes are needed: raise --classes")
-    expect run_command("in --require 2M")
-      == refused("the lookup table would take 131073 bytes: set --max-size, or raise --max-table")
+    expect run_command("in --require 2M") == refused_for_required("131073 bytes")
     expect run_command("in -a 1 --require {Int.max_value()}")
       == refused("the largest class times the number of requests is above 2^60")
   })
@@ -705,7 +704,7 @@ test "with a bound on the steps, a huge size is refused for its table at once" w
 
     most = Int.max_value()
     expect run_command("in -a 1 -n {most} --max-step 0 --require {most}")
-      == refused_for_table("36893488147419103232 bytes")
+      == refused_for_required("36893488147419103232 bytes")
 
     both = run_command("--max-step 0", input: huge)
     expect both == CommandResult {
