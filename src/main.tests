@@ -1309,3 +1309,18 @@ test "a table's refusal names the option that its largest class comes from" (see
       == CommandResult { exit_code: 2, stderr: accepted.stderr + expected.stderr }
   })
 }
+
+fn took_nothing(count: Int, size: Int) -> Text {
+  "sizeclass: --trim took nothing: {count} requests have the largest size, {size}\n"
+}
+
+test "--trim says why it took nothing, by the requests that --max-size kept" with scenarios {
+  (input, said) = ("24 300\n2000016 3\n", took_nothing(3, 2_000_016))
+  too_large = refused_for_table("125002 bytes").stderr
+  with_tool(() => {
+    expect run_command("--trim 2", input: input)
+      == CommandResult { exit_code: 2, stderr: said + too_large }
+    expect run_command("--trim 2 --max-size 2M", input: input + "5000000 1\n")
+      == CommandResult { exit_code: 2, stderr: left_out_by("--max-size", 1) + said + too_large }
+  })
+}
