@@ -1004,7 +1004,7 @@ test "--trim agrees with a plain model, and every request is accounted for" (see
     expect printed == CommandResult {
       stdout: run_command(common, input: one_per_line(kept)).stdout + ending,
       stderr: left_out_by("--max-size", requests.size - within.size)
-        + said_by_trim(within, kept, required, size_class_max),
+        + said_by_trim(within, spare, required, size_class_max),
     }
 
     counts = printed.stderr.lines().filter(line => line.contains("left out")).join("\n")
@@ -1085,6 +1085,7 @@ data DrawnRun {
   within: List<Int>,  // Those that --max-size keeps.
   kept: List<Int>,    // Those that --trim keeps too.
   max_size: Int?,
+  spare: Int,
   required: List<Int>,
   options: Text,
 }
@@ -1104,7 +1105,7 @@ fn draw_run(seed: u32) -> DrawnRun {
   for size in required { options.add(" --require {size}") }
   if rng.below(3) == 0 { options.add(" --max-step 100") }
 
-  DrawnRun { requests, within, kept: plain.trim(within, spare), max_size, required, options }
+  DrawnRun { requests, within, kept: plain.trim(within, spare), max_size, spare, required, options }
 }
 
 fn DrawnRun.run_with(self, more_options: Str) -> CommandResult {
@@ -1116,8 +1117,14 @@ fn limit_in(header: Str) -> Int {
 }
 
 // All that --trim should write, given the header's limit.
-fn said_by_trim(within: [Int], kept: [Int], required: [Int], limit: Int) -> Text {
-  if kept == within { return "" }
+fn said_by_trim(within: [Int], spare: Int, required: [Int], limit: Int) -> Text {
+  if spare == 0 { return "" }
+
+  kept = plain.trim(within, spare)
+  if kept == within {
+    largest = within.max() else panic("a run has requests")
+    return took_nothing(within.count(size => size == largest), largest)
+  }
 
   unserved = required.filter(size => size > limit)
   left_out_by("--trim", within.size - kept.size)
@@ -1129,7 +1136,7 @@ test "what --trim did is said in either format, and before any refusal" (seed: u
   with_tool(() => {
     header = drawn.run_with("--format c")
     said = left_out_by("--max-size", drawn.requests.size - drawn.within.size)
-      + said_by_trim(drawn.within, drawn.kept, drawn.required, limit_in(header.stdout))
+      + said_by_trim(drawn.within, drawn.spare, drawn.required, limit_in(header.stdout))
     for result in [header, drawn.run_with("")] {
       expect result.exit_code == 0 and result.stderr == said
     }
