@@ -95,7 +95,13 @@ the run is then refused:
     sizeclass: requests left out by --trim: 60
     sizeclass: --trim lowered the limit to 2999, below the required size 4096
 
-If N is as many requests as remain, or more, the run is refused:
+If N is at least 1 and nothing can go, that's said in place of the count, in either format and even
+if the run is then refused. Both numbers are of the requests that `--max-size` kept:
+
+    out/sizeclass examples/heap.txt --trim 59
+    sizeclass: --trim took nothing: 60 requests have the largest size, 3000
+
+If N is as many requests as remain, or more, the run is refused without that line:
 
     sizeclass: --trim would leave no requests
 

@@ -6,7 +6,7 @@ import ./byte_count { ByteCount, SizeList }
 import ./c_header
 import ./classes
 import ./design { Constraints, Design }
-import ./histogram { BadLine, Histogram }
+import ./histogram { BadLine, Bin, Histogram }
 import ./lookup
 import ./percent { Percent }
 import ./region
@@ -150,8 +150,11 @@ fn trim(take requests: Histogram, options: Options) -> Kept {
     histogram.fewer_above_a_larger_size(requests, largest, bin.size - 1)
   }
 
-  first_stray = requests.bins.first_where(bin => bin.size > largest)
-    else return Kept { requests, max_size: options.max_size?.bytes }
+  first_stray = requests.bins.first_where(bin => bin.size > largest) else {
+    if options.trim > 0 { say_nothing_trimmed(requests.bins[requests.bins.size - 1]) }
+
+    return Kept { requests, max_size: options.max_size?.bytes }
+  }
 
   kept = requests.up_to(largest) else panic("the largest size that remains has requests")
   say_left_out("--trim", requests.requests - kept.requests)
@@ -163,6 +166,12 @@ fn trim(take requests: Histogram, options: Options) -> Kept {
   }
 
   Kept { requests: kept, max_size }
+}
+
+fn say_nothing_trimmed(largest: Bin) {
+  Log.line(
+    "sizeclass: --trim took nothing: {largest.count} requests have the largest size, {largest.size}"
+  )
 }
 
 fn say_limit_lowered(limit: Int, required: Int) {

@@ -936,7 +936,8 @@ test "--trim doesn't split a size, or pass over it for a smaller one" with scena
   (format, kept) = ("--format {each("report", "c")}", "24 300\n700 1\n5000 3\n")
   with_tool(() => {
     untrimmed = run_command(format, input: kept)
-    expect run_command("{format} --trim 2", input: kept) == untrimmed
+    expect run_command("{format} --trim 2", input: kept)
+      == CommandResult { stdout: untrimmed.stdout, stderr: took_nothing(3, 5000) }
     expect run_command("{format} --trim 3", input: kept + "9000\n")
       == CommandResult { stdout: untrimmed.stdout, stderr: left_out_by("--trim", 1) }
   })
