@@ -65,8 +65,10 @@ setting `--max-size`, unless the largest class is a required size, which that ca
     sizeclass: the lookup table would take 131073 bytes: lower the largest size in --require, or raise --max-table
 
 It exits with 1 if the test disagrees with the design, with 2 if it refuses the input or the options,
-and with 3 if output was lost. A closed pipe ends it with 141, and running out of memory, as with a
-`--region` that the machine doesn't have, with 102.
+and with 3 if the report or header can't be written. That's for standard output alone: a line that
+can't be written to standard error is lost, and changes no exit code. A closed pipe on standard
+output ends it with 141, and running out of memory, as with a `--region` that the machine doesn't
+have, with 102.
 
 Designing for a million different sizes takes about a second, whatever the budget. The test takes
 about a second for each 2 GB or 100 million requests. If it has more than 100,000,000 requests, or

@@ -29,6 +29,16 @@ expect_text err 'no such file or folder'
 if [ -w /dev/full ]; then
   expect_exit 3 sh -c '"$PROGRAM" in --format c > /dev/full'
   expect_text err 'the output is incomplete'
+
+  # That's for standard output alone. Lines that are lost from standard error change nothing.
+  printf '24 100\n99\n' > stray
+  for options in '--trim 1' '--trim 1 --require 1K' '--trim 1 --max-size 50'; do
+    "$PROGRAM" stray $options > expected 2> err
+    expect_text err --trim
+    expect_exit 0 sh -c '"$PROGRAM" stray "$@" 2> /dev/full' sh $options
+    cmp expected out
+  done
+  expect_exit 2 sh -c '"$PROGRAM" stray --trim 101 2> /dev/full'
 fi
 
 expect_exit 0 "$PROGRAM" --help
