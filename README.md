@@ -163,11 +163,11 @@ read, less those that `--max-size` and `--trim` left out:
   `--max-pages` holds them in fewer pages, and no smaller one holds them in as few. However large
   `--max-pages` is, the number of sizes tried is at most about twice the square root of the class's
   requests. If it has none, its slab size follows the rule of an eighth, above.
-- For a header, a request that was read is at most `SIZE_CLASS_MAX` if and only if the design counted
-  it. This covers the requests that were left out too. It's only tested that `SIZE_CLASS_MAX`
-  never goes past `--max-size` or the end of the table.
+- A request that was read is at most the limit if and only if the design counted it. This covers the
+  requests that were left out too. The limit is never above `--max-size`, or past the end of the table.
 
-Those proofs stop at the design's numbers. Writing them out as a report or a header is only tested.
+Those proofs stop at the design's numbers. Writing them out as a report or a header is only tested,
+and so is whether the report ends with the limit.
 
 **Proved of a run:**
 - In either format, a design is printed only after it has passed its test, unless you pass
@@ -178,6 +178,10 @@ Those proofs stop at the design's numbers. Writing them out as a report or a hea
   out as many whole sizes as N allows, and refuses only if N is as many requests as remain, or more.
 - `--max-size` and `--trim` each say once how many requests they left out, if there were any. The
   classes' rows add up to all the other requests.
+- If `--trim` left out any request and a required size is above the limit, it says so once, with the
+  limit and the largest required size. Otherwise it doesn't.
+- If N is at least 1, and `--trim` neither leaves out a request nor refuses the run, it says so once,
+  with the largest size and all the requests that have it. Otherwise it doesn't.
 - By the time that the test sets up its region, a long test has been announced once, with its own
   numbers, and a short one hasn't. A run that's refused, or has `--no-test`, announces none.
 - In the test's allocator, no two live blocks share a byte. Each is aligned from the region's start,
@@ -209,11 +213,12 @@ tested, on generated files and on one of a million lines.
   textbook table.
 - That the test makes every request, counts the region's bytes rightly and reports any disagreement.
 - That a design always passes its test, and that nothing else panics.
-- Which runs are refused, beyond what's proved above.
+- Which runs are refused, beyond what's proved above, and which advice a refused table gets.
 - The text of the lines on standard error, including the numbers written in them, and their order.
 - That a long test's announcement comes through a pipe at once, and changes neither standard output
   nor the exit code.
 - Reading the options, their defaults, and refusing a bad one.
 - The printed report and header. Their sizes and counts are compared with a plain model's, on
   generated histograms and options. The header is compiled, and its lookup is tried on every size.
-  An allocator that goes by a generated header loses just the bytes that it says.
+  An allocator that goes by a generated header or report serves just the requests that were counted,
+  and loses just the bytes that it says.

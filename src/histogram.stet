@@ -22,9 +22,10 @@ pub spec fn Histogram.requests_above(self, size: Int) -> Int {
   @bins.sum(bin => if bin.size > size { bin.count } else { 0 })
 }
 
+// Whether the sizes ascend, with one bin for each.
 pub spec fn is_sorted(bins: [Bin]) -> Bool {
   every j in 0..bins.size {
-    every i in 0..j { bins[i].size <= bins[j].size }
+    every i in 0..j { bins[i].size < bins[j].size }
   }
 }
 

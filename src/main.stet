@@ -49,7 +49,11 @@ Options is cli.Cli {
   format as "--format"
 }
 
-fn Options.required_sizes(self) -> List<Int> { @required.flat_map(list => list.sizes) }
+fn Options.required_sizes(self) -> List<Int> {
+  claim every size: Int { result.has(size) == is_required(size, self) }
+
+  @required.flat_map(list => list.sizes)
+}
 
 type Format = report | c
 type Whole = Int where it >= 0, "must be at least 0"
@@ -140,6 +144,21 @@ fn trim(take requests: Histogram, options: Options) -> Kept {
     }
   }
 
+  // A trim that takes nothing gives the largest size, and all the requests that have it.
+  claim if succeeds and options.trim >= 1 and result.requests == requests {
+    say_nothing_trimmed.calls.size == 1 and any say_nothing_trimmed(named) returned _ {
+      named.size == requests.largest() and named.count == requests.requests_for(named.size)
+    }
+  } else {
+    say_nothing_trimmed never called
+  }
+
+  claim if succeeds and result.requests != requests {
+    result.max_size is some(limit) and is_told_if_cut_short(limit, options)
+  } else {
+    say_limit_lowered never called
+  }
+
   if options.trim >= requests.requests { fail refusal("--trim would leave no requests") }
 
   largest = requests.largest_after_trim(options.trim)
@@ -169,12 +188,16 @@ fn trim(take requests: Histogram, options: Options) -> Kept {
 }
 
 fn say_nothing_trimmed(largest: Bin) {
+  claim Log.line.calls.size == 1
+
   Log.line(
     "sizeclass: --trim took nothing: {largest.count} requests have the largest size, {largest.size}"
   )
 }
 
 fn say_limit_lowered(limit: Int, required: Int) {
+  claim Log.line.calls.size == 1
+
   Log.line("sizeclass: --trim lowered the limit to {limit}, below the required size {required}")
 }
 
@@ -194,8 +217,29 @@ spec fn is_said_once(option: Str, left_out: Int) -> Bool {
   }
 }
 
+spec fn is_required(size: Int, options: Options) -> Bool {
+  any list in options.required { list.sizes.has(size) }
+}
+
+spec fn requires_none_above(limit: Int, options: Options) -> Bool {
+  every size: Int { size <= limit or not is_required(size, options) }
+}
+
+// Whether just one line has given the limit and the largest required size, or none has if every
+// required size is within the limit.
+spec fn is_told_if_cut_short(limit: Int, options: Options) -> Bool {
+  if requires_none_above(limit, options) {
+    say_limit_lowered never called
+  } else {
+    say_limit_lowered.calls.size == 1 and any say_limit_lowered(said, size) returned _ {
+      said == limit and is_required(size, options) and requires_none_above(size, options)
+    }
+  }
+}
+
 fn make_design(kept: Kept, options: Options) -> Design {
   claim if succeeds { result.can_be_carved() }
+  claim if succeeds { requires_none_above(result.largest_class(), options) }
 
   // Both are powers of two, and the page is the larger.
   prove options.page.bytes % options.align.bytes == 0
@@ -280,7 +324,7 @@ fn test_design(plan: Design, requests: Histogram, options: Options) -> Trial {
 spec fn is_asked_for(limits: Constraints, options: Options) -> Bool {
   limits.rules.alignment == options.align.bytes
     and (every size: Int {
-      limits.rules.required.has(size) == any list in options.required { list.sizes.has(size) }
+      limits.rules.required.has(size) == is_required(size, options)
     })
     and limits.rules.max_step == options.max_step
     and limits.budget == options.classes
@@ -292,6 +336,27 @@ spec fn is_asked_for(limits: Constraints, options: Options) -> Bool {
 // Whether this run made the design, and has seen it pass its test or was told to skip that.
 spec fn is_fit_to_print(plan: Design, options: Options) -> Bool {
   Design.new returned plan and (options.no_test or trial.run(plan: plan) returned _)
+}
+
+// Whether the requests that were read and are within the limit are just those that were counted.
+spec fn serves_just_what_it_counted(plan: Design) -> Bool {
+  any read_histogram(_) returned all {
+    any Design.new(counted, _) returned made {
+      made == plan
+        and every bin in all.bins { (bin.size <= plan.max_request()) == counted.bins.has(bin) }
+    }
+  }
+}
+
+// Whether the limit is within --max-size and the table, and a trim has said so if it left a
+// required size above it.
+spec fn has_sound_limit(plan: Design, options: Options) -> Bool {
+  limit = plan.max_request()
+  (options.max_size is not some(most) or limit <= most.bytes)
+    and limit <= (plan.lookup.entries.size - 1) << plan.lookup.shift
+    and any trim(given, _) returned kept {
+      kept.requests == given or is_told_if_cut_short(limit, options)
+    }
 }
 
 // Whether a long test has been announced once, with its own numbers, or a short one not at all.
@@ -338,15 +403,11 @@ fn run(options: Options) {
   claim before c_header.of(plan) { is_fit_to_print(plan, options) }
   claim before report.of(plan, _) { is_fit_to_print(plan, options) }
 
-  // The header serves a request that was read if and only if the design counted it.
-  claim before c_header.of(plan) {
-    any read_histogram(_) returned all {
-      any Design.new(counted, _) returned made {
-        made == plan
-          and every bin in all.bins { (bin.size <= plan.max_request()) == counted.bins.has(bin) }
-      }
-    }
-  }
+  // Either format stops at the right size.
+  claim before c_header.of(plan) { serves_just_what_it_counted(plan) }
+  claim before report.of(plan, _) { serves_just_what_it_counted(plan) }
+  claim before c_header.of(plan) { has_sound_limit(plan, options) }
+  claim before report.of(plan, _) { has_sound_limit(plan, options) }
 
   // Two steps each say how many requests they left out, and the report's rows have all the rest.
   claim without_large.calls.size <= 1 and trim.calls.size <= 1
@@ -356,6 +417,10 @@ fn run(options: Options) {
       plan.classes.sum(class => class.usage.requests) == kept.requests.requests
     }
   }
+
+  // Nothing else speaks for --trim.
+  claim never uses say_nothing_trimmed except [trim]
+  claim never uses say_limit_lowered except [trim]
 
   // The report's measured column comes from the test.
   claim before report.of(_, tested) {
