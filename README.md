@@ -57,6 +57,10 @@ may repeat and come in any order, and `#` begins a comment.
 | `--no-test` | | Skips the test, which writes every byte of every request |
 | `--format` | `report` | Or `c`, for a header |
 
+In a size, K, M and G are powers of 1,024, and any fraction of a byte is dropped, so `1.1K` is 1126.
+An option that's given twice takes its last value. `--require` differs in both ways: it refuses a
+size that isn't a whole number of bytes, and it adds up its lists.
+
 A design whose table is above `--max-table` is refused. Where choices of classes tie, any one of them
 may be taken, without regard to its table. So a run can be refused though other classes lose just as
 few bytes and have a table that fits. Raising `--max-table` gets past that. The refusal also advises
@@ -70,8 +74,8 @@ can't be written to standard error is lost, and changes no exit code. A closed p
 output ends it with 141, and running out of memory, as with a `--region` that the machine doesn't
 have, with 102.
 
-Designing for a million different sizes takes about a second, whatever the budget. The test takes
-about a second for each 2 GB or 100 million requests. If it has more than 100,000,000 requests, or
+Designing for a million different sizes takes about a second, whatever the budget. The test makes
+every request, and takes about a second for each 2 GB or 100 million of them. If it has more than 100,000,000 requests, or
 "all slabs" is more than 2 GiB, it first says so on standard error. Only the requests that
 `--max-size` and `--trim` kept count.
 
