@@ -28,6 +28,8 @@ test "input that can't be used is refused" with scenarios {
     expect run_command("x") == refused("\"x\": no such file or folder")
     expect run_command("", input: "8 1\n\n8 x\n")
       == refused("line 3: expected SIZE or SIZE COUNT, in decimal digits")
+    expect run_command("-", input: "# sizes\n24 10\n\n40 1 1\n")
+      == refused("line 4: expected SIZE or SIZE COUNT, in decimal digits")
     expect run_command("", input: "8 100 # a\r24 50\r4000 1\r")
       == refused("line 1: a carriage return is inside it: end lines with LF or CR LF")
     expect run_command("", input: "# nothing\n8 0\n")
@@ -1330,5 +1332,163 @@ test "--trim says why it took nothing, by the requests that --max-size kept" wit
       == CommandResult { exit_code: 2, stderr: said + too_large }
     expect run_command("--trim 2 --max-size 2M", input: input + "5000000 1\n")
       == CommandResult { exit_code: 2, stderr: left_out_by("--max-size", 1) + said + too_large }
+  })
+}
+
+test "a file may have comments, blank lines, repeated sizes and no last line ending"
+    with scenarios {
+  text = "# size count\r\n100\t10  # nodes\r\n\r\n024 50\r\n5000 0\r\n  24 25\r\n100"
+  expected = """
+    2 classes, aligned to 16, on pages of 4096
+    class  size  requests  rounding  pages/slab  blocks/slab  slabs
+        0    32        75       600           1          128      1
+        1   112        11       132           1           36      1
+
+    bytes             predicted  measured    share
+    requested              2900      2900   35.40%
+    lost to rounding        732       732    8.94%
+    unused in slabs        4560      4560   55.66%
+    all slabs              8192      8192  100.00%
+    measured in a region of 8192 bytes, in 1 round
+
+    lookup table of 8 bytes: class = table[(size + 15) >> 4]
+      0*3 1*5
+
+    """
+  with_tool(() => {
+    write_file("heaps/live.txt", text)
+    expect run_command("heaps/live.txt") == CommandResult { stdout: expected }
+  })
+}
+
+test "an option that's given twice takes its last value" with scenarios {
+  expected = """
+    3 classes, aligned to 8, on pages of 4096
+    class  size  requests  rounding  pages/slab  blocks/slab  slabs
+        0     8       100         0           1          512      1
+        1    32        90       480           1          128      1
+        2   104        10        40           1           39      1
+
+    bytes             predicted  measured    share
+    requested              4200      4200   34.18%
+    lost to rounding        520       520    4.23%
+    unused in slabs        7568      7568   61.59%
+    all slabs             12288     12288  100.00%
+    measured in a region of 12288 bytes, in 1 round
+
+    lookup table of 14 bytes: class = table[(size + 7) >> 3]
+      0*2 1*3 2*9
+
+    """
+  with_tool(() => {
+    expect run_command("-n 1 -a 64 --classes 3 -a 8", input: "8 100\n24 50\n30 40\n100 10\n")
+      == CommandResult { stdout: expected }
+  })
+}
+
+test "a size drops any fraction of a byte" with scenarios {
+  expected = """
+    2 classes, aligned to 16, on pages of 4096
+    class  size  requests  rounding  pages/slab  blocks/slab  slabs
+        0    32        10        80           1          128      1
+        1  1136         3        30           1            3      1
+
+    bytes             predicted  measured    share
+    requested              3618      3618   44.17%
+    lost to rounding        110       110    1.34%
+    unused in slabs        4464      4464   54.49%
+    all slabs              8192      8192  100.00%
+    measured in a region of 8192 bytes, in 1 round
+
+    lookup table of 72 bytes: class = table[(size + 15) >> 4]
+      0*3 1*69
+    the classes serve only requests of at most 1126 bytes
+
+    """
+  with_tool(() => {
+    expect run_command("--max-size 1.1K", input: "24 10\n1126 3\n1127 2\n")
+      == CommandResult { stdout: expected, stderr: left_out_by("--max-size", 2) }
+  })
+}
+
+test "a heap that's larger than the region is measured in rounds" with scenarios {
+  expected = """
+    2 classes, aligned to 16, on pages of 4096
+    class  size  requests  rounding  pages/slab  blocks/slab  slabs
+        0    32       300      2400           1          128      3
+        1   112        50       600           1           36      2
+
+    bytes             predicted  measured    share
+    requested             12200     12200   59.57%
+    lost to rounding       3000      3000   14.65%
+    unused in slabs        5280      5280   25.78%
+    all slabs             20480     20480  100.00%
+    measured in a region of 8192 bytes, in 3 rounds
+
+    lookup table of 8 bytes: class = table[(size + 15) >> 4]
+      0*3 1*5
+
+    """
+  with_tool(() => {
+    expect run_command("--region 8K", input: "24 300\n100 50\n")
+      == CommandResult { stdout: expected }
+    expect run_command("--region 4K", input: "24 300\n5000 1\n")
+      == refused("a slab of 8192 bytes doesn't fit in the region: raise --region")
+  })
+}
+
+test "a slab goes above --max-pages only if one block needs more" with scenarios {
+  expected = """
+    /* Written by sizeclass. Rounding loses 0 bytes, on top of 4536 requested. */
+    #ifndef SIZE_CLASSES_H
+    #define SIZE_CLASSES_H
+
+    #include <stdint.h>
+
+    #define SIZE_CLASS_COUNT 2
+    #define SIZE_CLASS_MAX 1000
+    #define SIZE_CLASS_ALIGNMENT 8
+    #define SIZE_CLASS_PAGE 256
+
+    static const uint64_t size_class_bytes[2] = \{
+      96, 1000,
+    };
+
+    static const uint64_t size_class_pages[2] = \{
+      3, 4,
+    };
+
+    static const uint8_t size_class_table[126] = \{
+      0, 0, 0, 0, 0, 0, 0, 0, 0, 0, 0, 0, 0, 1, 1, 1,
+      1, 1, 1, 1, 1, 1, 1, 1, 1, 1, 1, 1, 1, 1, 1, 1,
+      1, 1, 1, 1, 1, 1, 1, 1, 1, 1, 1, 1, 1, 1, 1, 1,
+      1, 1, 1, 1, 1, 1, 1, 1, 1, 1, 1, 1, 1, 1, 1, 1,
+      1, 1, 1, 1, 1, 1, 1, 1, 1, 1, 1, 1, 1, 1, 1, 1,
+      1, 1, 1, 1, 1, 1, 1, 1, 1, 1, 1, 1, 1, 1, 1, 1,
+      1, 1, 1, 1, 1, 1, 1, 1, 1, 1, 1, 1, 1, 1, 1, 1,
+      1, 1, 1, 1, 1, 1, 1, 1, 1, 1, 1, 1, 1, 1,
+    };
+
+    /* Returns the smallest class that holds size, which must be at most SIZE_CLASS_MAX. */
+    static inline unsigned size_class_of(uint64_t size) \{
+      return size_class_table[(size + 7) >> 3];
+    }
+
+    #endif
+
+    """
+  with_tool(() => {
+    expect run_command("--page 256 --max-pages 3 -a 8 --format c", input: "96 16\n1000 3\n")
+      == CommandResult { stdout: expected }
+  })
+}
+
+test "a bound of 0 needs a class for every aligned size" with scenarios {
+  with_tool(() => {
+    expect run_command("--max-step 0", input: "24 10\n2097152 1\n") == CommandResult {
+      exit_code: 2,
+      stderr: "sizeclass: at least 131072 classes are needed: raise --classes\n"
+        + refused_for_table("524292 bytes").stderr,
+    }
   })
 }
