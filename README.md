@@ -84,7 +84,7 @@ every request, and takes about a second for each 2 GB or 100 million of them. If
 ## Leaving out a few stray large requests
 `--trim N` leaves out up to N requests, largest first, for a page allocator to serve. N counts
 requests, and not lines or sizes. `--max-size` goes first, and `--trim` takes from what remains. The
-design, its limits and its test are all for the requests that are kept. If any were left out,
+design, its refusals and its test are all for the requests that are kept. If any were left out,
 standard error says how many:
 
     out/sizeclass examples/heap.txt --trim 100
@@ -117,7 +117,7 @@ never rounded. With `--max-step`, the first class is the alignment, and each one
 one before by at most the alignment or that percentage of the one before, whichever is more. The
 percentage is from 0 to 100, with at most two decimals.
 
-**To cover sizes up to a limit,** require the limit and bound the steps:
+**To cover every size up to some size,** require that size and bound the steps:
 
     out/sizeclass examples/heap.txt --require 32K --max-step 25 --classes 40
 

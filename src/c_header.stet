@@ -14,7 +14,7 @@ pub fn of(plan: Design) -> Text {
     #include <stdint.h>
 
     #define SIZE_CLASS_COUNT {sizes.size}
-    #define SIZE_CLASS_MAX {plan.max_request()}
+    #define SIZE_CLASS_MAX {plan.limit()}
     #define SIZE_CLASS_ALIGNMENT {plan.constraints.rules.alignment}
     #define SIZE_CLASS_PAGE {plan.constraints.page_size}
 

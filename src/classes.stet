@@ -127,7 +127,7 @@ fn demand_of(requests: Histogram, rules: Rules) -> Demand {
     panic("the sizes to try are misaligned, or don't ascend to the last class")
   }
 
-  // A rival's class needn't be one of these sizes. So a run's requests and its limit both allow for
+  // A rival's class needn't be one of these sizes. So a run's requests and its reach both allow for
   // the class before it being the highest that's below the run.
   var before = List<Int>(), held = 0, next = 0
   for at, size in sizes {
@@ -150,8 +150,8 @@ fn demand_of(requests: Histogram, rules: Rules) -> Demand {
   }
 
   before.push(requests.requests)
-  limits = sizes.map(size => rules.reach(size - rules.alignment, last))
-  Demand { sizes, before, limits }
+  reaches = sizes.map(size => rules.reach(size - rules.alignment, last))
+  Demand { sizes, before, reaches }
 }
 
 fn are_usable(sizes: [Int], alignment: Int, last: Int) -> Bool {

@@ -184,7 +184,7 @@ test "no subset that meets the rules does better, or as well with fewer classes"
   expect_best(requests, rules, best)
 }
 
-test "many required classes fit with the largest sums, and count toward their limit" {
+test "many required classes fit with the largest sums, and count toward them" {
   requests = histogram_of([(1, 1 << 49), (1000, 1 << 49)])
   required = List.filled_by(100, i => 925 + i)
   expect choose(requests, Rules { alignment: 1, required }, 100) == required

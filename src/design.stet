@@ -14,7 +14,7 @@ pub data Constraints {
   page_size: Int,
   max_pages: Int,
   max_table_bytes: Int,
-  max_size: Int?,  // Larger requests are served elsewhere, and were left out of the histogram.
+  cutoff: Int?,  // Larger requests are served elsewhere, and were left out of the histogram.
 }
 
 pub data Class { size: Int, usage: Usage, slabs: Slabs }
@@ -44,13 +44,18 @@ pub fn Totals.add(edit self, more: Totals) {
 }
 
 // Whether a class's row has that class's own requests and rounding, and the best slabs for them.
-pub spec fn is_right_row(class: Class, sizes: [Int], bins: [Bin], limits: Constraints) -> Bool {
+pub spec fn is_right_row(
+  class: Class,
+  sizes: [Int],
+  bins: [Bin],
+  constraints: Constraints,
+) -> Bool {
   rounding.is_usage_of(class.usage, class.size, bins, sizes)
     and if class.usage.requests == 0 {
-      slabs.is_best_empty(class.slabs, class.size, limits.page_size, limits.max_pages)
+      slabs.is_best_empty(class.slabs, class.size, constraints.page_size, constraints.max_pages)
     } else {
       slabs.is_best(
-        class.slabs, class.size, class.usage.requests, limits.page_size, limits.max_pages,
+        class.slabs, class.size, class.usage.requests, constraints.page_size, constraints.max_pages,
       )
     }
 }
@@ -83,8 +88,8 @@ pub spec fn no_size_loses_more(sizes: [Int], alignment: Int, hundredths: Int) ->
   }
 }
 
-// The table would be above its limit whichever classes were chosen, even with the fewest that the
-// rules allow.
+// The table would be above max_table_bytes whichever classes were chosen, even with the fewest that
+// the rules allow.
 pub data TableTooLong { bytes: i128, may_be_more: Bool, fewest_classes: Int }
 
 // With a bound on the steps, the first class is the alignment, so the table has an entry for every
@@ -220,10 +225,11 @@ pub fn Design.sizes(self) -> List<Int> { @classes.map(class => class.size) }
 
 pub fn Design.largest_class(self) -> Int { @classes[@classes.size - 1].size }
 
-// The largest request that the classes are to serve. Alignment can put a class above it.
-pub fn Design.max_request(self) -> Int {
+// The largest request that the classes are to serve, which the header calls SIZE_CLASS_MAX.
+// Alignment or a required size can put a class above it.
+pub fn Design.limit(self) -> Int {
   largest = @largest_class()
-  min(largest, @constraints.max_size else largest)
+  min(largest, @constraints.cutoff else largest)
 }
 
 pub fn Design.waste(self) -> Int { @classes.sum(class => class.usage.waste) }

@@ -8,7 +8,7 @@ test "each class gets its own requests, its own rounding and the best slabs that
     page_size: 4096,
     max_pages: 16,
     max_table_bytes: 376,
-    max_size: none,
+    cutoff: none,
   }
 
   plan = Design.new(requests, constraints)

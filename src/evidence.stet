@@ -14,23 +14,23 @@ pub spec fn offer(demand: Demand, table: Table, start: Int, end: Int) -> Int {
 // Whether the rules allow a run from `start` to `end`.
 pub spec fn is_run(demand: Demand, start: Int, end: Int) -> Bool {
   0 <= start < end <= demand.sizes.size
-    and start < demand.limits.size
-    and demand.sizes[end - 1] <= demand.limits[start]
+    and start < demand.reaches.size
+    and demand.sizes[end - 1] <= demand.reaches[start]
 }
 
 pub spec fn has_shape(demand: Demand, table: Table) -> Bool {
   size = demand.sizes.size + 1
-  demand.limits.size == demand.sizes.size
+  demand.reaches.size == demand.sizes.size
     and demand.before.size == size
     and table.costs.size == size
     and table.starts.size == size
 }
 
 pub spec fn is_in_order(demand: Demand) -> Bool {
-  demand.limits.size == demand.sizes.size
+  demand.reaches.size == demand.sizes.size
     and rises(demand.sizes)
     and rises(demand.before)
-    and rises(demand.limits)
+    and rises(demand.reaches)
 }
 
 pub spec fn rises(numbers: [Int]) -> Bool {
@@ -64,8 +64,8 @@ pub fn holds_up(demand: Demand, table: Table) -> Bool {
     return false
   }
 
-  if demand.limits.size != demand.sizes.size { return false }
-  if not (demand.sizes.is_sorted() and demand.before.is_sorted() and demand.limits.is_sorted()) {
+  if demand.reaches.size != demand.sizes.size { return false }
+  if not (demand.sizes.is_sorted() and demand.before.is_sorted() and demand.reaches.is_sorted()) {
     return false
   }
 

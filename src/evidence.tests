@@ -1,6 +1,6 @@
 // Bins of 8, 16, 24 and 64 bytes, with 3, 1, 2 and 1 requests.
 fn demand() -> Demand {
-  Demand { sizes: [8, 16, 24, 64], before: [0, 3, 4, 6, 7], limits: [64, 64, 64, 64] }
+  Demand { sizes: [8, 16, 24, 64], before: [0, 3, 4, 6, 7], reaches: [64, 64, 64, 64] }
 }
 
 // The table that takes the given starts, good or bad.
@@ -26,12 +26,12 @@ test "a table with a wrong cost doesn't hold up" {
   expect not holds_up(demand(), table)
 }
 
-test "with limits, just the best table that keeps within them holds up" {
-  limited = Demand { ..demand(), limits: [16, 16, 64, 64] }
+test "with short reaches, just the best table that keeps within them holds up" {
+  bounded = Demand { ..demand(), reaches: [16, 16, 64, 64] }
   for a in 0..2 {
     for b in 0..3 {
       for c in 0..4 {
-        expect holds_up(limited, table_from([0, 0, a, b, c], 10)) == ([a, b, c] == [1, 2, 3])
+        expect holds_up(bounded, table_from([0, 0, a, b, c], 10)) == ([a, b, c] == [1, 2, 3])
       }
     }
   }

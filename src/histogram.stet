@@ -102,12 +102,12 @@ pub fn Histogram.largest(self) -> Amount {
   @bins[@bins.size - 1].size
 }
 
-// The requests for at most `max_size` bytes, or none if there aren't any.
-pub fn Histogram.up_to(self, max_size: Int) -> Histogram? {
-  claim (result is none) == @bins.all(bin => bin.size > max_size)
-  claim if result is some(kept) { kept.bins == @bins.filter(bin => bin.size <= max_size) }
+// The requests for at most `cutoff` bytes, or none if there aren't any.
+pub fn Histogram.up_to(self, cutoff: Int) -> Histogram? {
+  claim (result is none) == @bins.all(bin => bin.size > cutoff)
+  claim if result is some(kept) { kept.bins == @bins.filter(bin => bin.size <= cutoff) }
 
-  bins = @bins.filter(bin => bin.size <= max_size)
+  bins = @bins.filter(bin => bin.size <= cutoff)
   if bins.is_empty() { return none }
 
   Histogram { bins, requests: bins.sum(bin => bin.count) }

@@ -89,24 +89,26 @@ fn read_histogram(options: Options) -> Histogram {
 
 fn without_large(requests: Histogram, options: Options) -> Histogram {
   claim if succeeds {
-    result.bins
-      == requests.bins.filter(bin => options.max_size is not some(limit) or bin.size <= limit.bytes)
+    result.bins == requests.bins.filter(
+      bin => options.max_size is not some(max_size) or bin.size <= max_size.bytes
+    )
   }
 
   claim if succeeds {
     is_said_once("--max-size", requests.requests - result.requests)
   }
 
-  limit = options.max_size else return requests
-  kept = requests.up_to(limit.bytes) else fail refusal("every request is above --max-size")
+  max_size = options.max_size else return requests
+  kept = requests.up_to(max_size.bytes) else fail refusal("every request is above --max-size")
   left_out = requests.requests - kept.requests
   if left_out > 0 { say_left_out("--max-size", left_out) }
 
   kept
 }
 
-// The requests to design for, and a limit that's below all those that were left out.
-data Kept { requests: Histogram, max_size: Int? }
+// The requests to design for. Those that were left out are all above the cutoff, which
+// is --max-size unless --trim lowered it.
+data Kept { requests: Histogram, cutoff: Int? }
 
 // An allocator tells requests apart only by size, so this leaves out all of a size or none of it.
 fn trim(take requests: Histogram, options: Options) -> Kept {
@@ -133,14 +135,14 @@ fn trim(take requests: Histogram, options: Options) -> Kept {
     is_said_once("--trim", requests.requests - result.requests.requests)
   }
 
-  // The limit is one below the smallest size that was trimmed, or else is --max-size.
+  // The cutoff is one below the smallest size that was trimmed, or else is --max-size.
   claim if succeeds {
     if result.requests == requests {
-      result.max_size == options.max_size?.bytes
+      result.cutoff == options.max_size?.bytes
     } else {
-      result.max_size is some(limit)
-        and requests.bins.any(bin => bin.size == limit + 1)
-        and result.requests.bins == requests.bins.filter(bin => bin.size <= limit)
+      result.cutoff is some(cutoff)
+        and requests.bins.any(bin => bin.size == cutoff + 1)
+        and result.requests.bins == requests.bins.filter(bin => bin.size <= cutoff)
     }
   }
 
@@ -154,7 +156,7 @@ fn trim(take requests: Histogram, options: Options) -> Kept {
   }
 
   claim if succeeds and result.requests != requests {
-    result.max_size is some(limit) and is_told_if_cut_short(limit, options)
+    result.cutoff is some(cutoff) and is_told_if_cut_short(cutoff, options)
   } else {
     say_limit_lowered never called
   }
@@ -172,19 +174,19 @@ fn trim(take requests: Histogram, options: Options) -> Kept {
   first_stray = requests.bins.first_where(bin => bin.size > largest) else {
     if options.trim > 0 { say_nothing_trimmed(requests.bins[requests.bins.size - 1]) }
 
-    return Kept { requests, max_size: options.max_size?.bytes }
+    return Kept { requests, cutoff: options.max_size?.bytes }
   }
 
   kept = requests.up_to(largest) else panic("the largest size that remains has requests")
   say_left_out("--trim", requests.requests - kept.requests)
 
   // A required size is a class, so if it's above this, the design's limit will be just this.
-  max_size = first_stray.size - 1
-  if options.required_sizes().max() is some(required) and max_size < required {
-    say_limit_lowered(max_size, required)
+  cutoff = first_stray.size - 1
+  if options.required_sizes().max() is some(required) and cutoff < required {
+    say_limit_lowered(cutoff, required)
   }
 
-  Kept { requests: kept, max_size }
+  Kept { requests: kept, cutoff }
 }
 
 fn say_nothing_trimmed(largest: Bin) {
@@ -221,8 +223,8 @@ spec fn is_required(size: Int, options: Options) -> Bool {
   any list in options.required { list.sizes.has(size) }
 }
 
-spec fn requires_none_above(limit: Int, options: Options) -> Bool {
-  every size: Int { size <= limit or not is_required(size, options) }
+spec fn requires_none_above(most: Int, options: Options) -> Bool {
+  every size: Int { size <= most or not is_required(size, options) }
 }
 
 // Whether just one line has given the limit and the largest required size, or none has if every
@@ -254,7 +256,7 @@ fn make_design(kept: Kept, options: Options) -> Design {
     page_size: options.page.bytes,
     max_pages: options.max_pages,
     max_table_bytes: options.max_table.bytes,
-    max_size: kept.max_size,
+    cutoff: kept.cutoff,
   }
 
   ends_at_required = constraints.rules.end_at_required(kept.requests.largest())
@@ -321,16 +323,16 @@ fn test_design(plan: Design, requests: Histogram, options: Options) -> Trial {
   }
 }
 
-spec fn is_asked_for(limits: Constraints, options: Options) -> Bool {
-  limits.rules.alignment == options.align.bytes
+spec fn is_asked_for(constraints: Constraints, options: Options) -> Bool {
+  constraints.rules.alignment == options.align.bytes
     and (every size: Int {
-      limits.rules.required.has(size) == is_required(size, options)
+      constraints.rules.required.has(size) == is_required(size, options)
     })
-    and limits.rules.max_step == options.max_step
-    and limits.budget == options.classes
-    and limits.page_size == options.page.bytes
-    and limits.max_pages == options.max_pages
-    and limits.max_table_bytes == options.max_table.bytes
+    and constraints.rules.max_step == options.max_step
+    and constraints.budget == options.classes
+    and constraints.page_size == options.page.bytes
+    and constraints.max_pages == options.max_pages
+    and constraints.max_table_bytes == options.max_table.bytes
 }
 
 // Whether this run made the design, and has seen it pass its test or was told to skip that.
@@ -342,21 +344,21 @@ spec fn is_fit_to_print(plan: Design, options: Options) -> Bool {
 spec fn serves_just_what_it_counted(plan: Design) -> Bool {
   any read_histogram(_) returned all {
     any Design.new(counted, _) returned made {
-      made == plan
-        and every bin in all.bins { (bin.size <= plan.max_request()) == counted.bins.has(bin) }
+      made == plan and every bin in all.bins { (bin.size <= plan.limit()) == counted.bins.has(bin) }
     }
   }
 }
 
-// Whether the limit is within --max-size and the table, and a trim has said so if it left a
-// required size above it.
-spec fn has_sound_limit(plan: Design, options: Options) -> Bool {
-  limit = plan.max_request()
-  (options.max_size is not some(most) or limit <= most.bytes)
-    and limit <= (plan.lookup.entries.size - 1) << plan.lookup.shift
-    and any trim(given, _) returned kept {
-      kept.requests == given or is_told_if_cut_short(limit, options)
-    }
+spec fn is_limit_within_max_size_and_table(plan: Design, options: Options) -> Bool {
+  (options.max_size is not some(max_size) or plan.limit() <= max_size.bytes)
+    and plan.limit() <= (plan.lookup.entries.size - 1) << plan.lookup.shift
+}
+
+// Whether a trim that took any request has said so if it left a required size above the limit.
+spec fn is_told_if_trim_cut_short(plan: Design, options: Options) -> Bool {
+  any trim(given, _) returned kept {
+    kept.requests == given or is_told_if_cut_short(plan.limit(), options)
+  }
 }
 
 // Whether a long test has been announced once, with its own numbers, or a short one not at all.
@@ -380,10 +382,10 @@ fn run(options: Options) {
   }
 
   claim before trim(requests, given) { without_large returned requests and given == options }
-  claim before Design.new(_, limits) { is_asked_for(limits, options) }
-  claim before Design.new(requests, limits) {
+  claim before Design.new(_, constraints) { is_asked_for(constraints, options) }
+  claim before Design.new(requests, constraints) {
     any trim(_, _) returned kept {
-      requests == kept.requests and limits.max_size == kept.max_size
+      requests == kept.requests and constraints.cutoff == kept.cutoff
     }
   }
 
@@ -406,8 +408,12 @@ fn run(options: Options) {
   // Either format stops at the right size.
   claim before c_header.of(plan) { serves_just_what_it_counted(plan) }
   claim before report.of(plan, _) { serves_just_what_it_counted(plan) }
-  claim before c_header.of(plan) { has_sound_limit(plan, options) }
-  claim before report.of(plan, _) { has_sound_limit(plan, options) }
+  claim before c_header.of(plan) { is_limit_within_max_size_and_table(plan, options) }
+  claim before report.of(plan, _) { is_limit_within_max_size_and_table(plan, options) }
+
+  // The limit that --trim warns of is the one that's printed.
+  claim before c_header.of(plan) { is_told_if_trim_cut_short(plan, options) }
+  claim before report.of(plan, _) { is_told_if_trim_cut_short(plan, options) }
 
   // Two steps each say how many requests they left out, and the report's rows have all the rest.
   claim without_large.calls.size <= 1 and trim.calls.size <= 1

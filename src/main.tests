@@ -164,7 +164,7 @@ test "a design whose table isn't small is refused" with scenarios {
   })
 }
 
-test "the region's size can be limited, and the test can be skipped" with scenarios {
+test "the region's size can be chosen, and the test can be skipped" with scenarios {
   with_tool(() => {
     expect run_command("in --region 8K").stdout.contains("a region of 8192 bytes, in 2 rounds\n")
     expect run_command("in --region 1K")
@@ -374,9 +374,9 @@ test "the header doesn't offer to serve requests that were left out" with scenar
 }
 
 test "--max-size lowers SIZE_CLASS_MAX, unrounded, and changes no other line" with scenarios {
-  // The options, the limit, the lines that it keeps and leaves out, the largest class, and
+  // The options, --max-size, the lines that it keeps and leaves out, the largest class, and
   // SIZE_CLASS_MAX.
-  (options, limit, kept, left_out, largest, expected) = each(
+  (options, max_size, kept, left_out, largest, expected) = each(
     ("", 1000, "24 10\n100 5\n", "2000 1\n", 112, 112),
     ("", 111, "40 3\n97 2\n", "", 112, 111),
     ("-a 64 -n 2", 1000, "60 9\n200 4\n990 2\n1000 1\n", "1001 77\n", 1024, 1000),
@@ -384,14 +384,14 @@ test "--max-size lowers SIZE_CLASS_MAX, unrounded, and changes no other line" wi
   )
 
   with_tool(() => {
-    unlimited = run_command("--format c {options}", input: kept).stdout
-    limited = run_command("--format c --max-size {limit} {options}", input: kept + left_out).stdout
-    expect unlimited.contains("#define SIZE_CLASS_MAX {largest}\n")
-    expect limited == unlimited.replace("_MAX {largest}\n", "_MAX {expected}\n")
+    uncut = run_command("--format c {options}", input: kept).stdout
+    cut = run_command("--format c --max-size {max_size} {options}", input: kept + left_out).stdout
+    expect uncut.contains("#define SIZE_CLASS_MAX {largest}\n")
+    expect cut == uncut.replace("_MAX {largest}\n", "_MAX {expected}\n")
   })
 }
 
-// Every limit keeps the first request. Many fall between a request and its class.
+// Every --max-size keeps the first request. Many fall between a request and its class.
 test "an allocator that goes by the header serves what was counted, and loses what it says" (
   seed: u32,
 ) with scenarios {
@@ -399,19 +399,19 @@ test "an allocator that goes by the header serves what was counted, and loses wh
   for _ in 0..=rng.below(20) { bins.push((rng.below(200), 1 + rng.below(20))) }
 
   input = bins.map(((size, count)) => "{size} {count}\n").join("")
-  limit: Int? = if rng.below(5) == 0 { none } else { bins[0].0 + rng.below(3) * rng.below(40) }
+  max_size: Int? = if rng.below(5) == 0 { none } else { bins[0].0 + rng.below(3) * rng.below(40) }
   var options = "-a {1 << rng.below(7)} -n {1 + rng.below(6)} --page 64"
-  if limit is some(bytes) { options.add(" --max-size {bytes}") }
+  if max_size is some(bytes) { options.add(" --max-size {bytes}") }
 
   with_tool(() => {
     header = run_command("{options} --format c", input: input).stdout
     numbers = numbers_in(part_of(header, "/*", "static"))
-    (promised, size_class_max) = (numbers[0], numbers[2][0])
+    (promised, limit) = (numbers[0], numbers[2][0])
     sizes = numbers_in(part_of(header, "size_class_bytes", "};")).join([])
     var lost = 0, requested = 0
     for (size, count) in bins {
-      expect (size <= size_class_max) == (size <= (limit else size))
-      if size > size_class_max { continue }
+      expect (size <= limit) == (size <= (max_size else size))
+      if size > limit { continue }
 
       class = sizes.filter(class => class >= size).min() else panic("no class holds {size}")
       lost += count * (class - size)
@@ -421,7 +421,7 @@ test "an allocator that goes by the header serves what was counted, and loses wh
     expect promised == [lost, requested]
 
     largest = sizes[sizes.size - 1]
-    expect size_class_max == min(largest, limit else largest)
+    expect limit == min(largest, max_size else largest)
   })
 }
 
@@ -578,7 +578,7 @@ test "a required size that isn't a positive multiple of the alignment is refused
   })
 }
 
-test "required classes count against the budget and the limits" with scenarios {
+test "required classes count against the budget, --max-table and 2^60" with scenarios {
   with_tool(() => {
     expect run_command("in -n 2 --require 32,64,32")
       == refused("at least 3 classes are needed: raise --classes")
@@ -717,8 +717,7 @@ test "with a bound on the steps, a huge size is refused for its table at once" w
   })
 }
 
-test "with a bound on the steps, the table's limit goes by the classes that are chosen"
-    with scenarios {
+test "with a bound on the steps, --max-table goes by the classes that are chosen" with scenarios {
   every_size = List.filled_by(300, at => "{at + 1}\n").join("")
   options = "-a 1 --max-step 100 --no-test"
   with_tool(() => {
@@ -965,7 +964,7 @@ test "SIZE_CLASS_MAX stays below a size that was trimmed, and no other line chan
   })
 }
 
-test "the budget and the limits go by the requests that --trim kept" with scenarios {
+test "the budget, --max-table and 2^60 go by the requests that --trim kept" with scenarios {
   (kept, strays) = ("24 10\n100 1\n", "{1 << 60} {1 << 50}\n")
   (options, message) = each(
     ("", ""),
@@ -989,32 +988,32 @@ test "--trim agrees with a plain model, and every request is accounted for" (see
   var rng = random.new(seed), requests = List<Int>()
   for _ in 0..=rng.below(15) { requests.grow_by(1 + rng.below(4), rng.below(100)) }
 
-  limit = requests[0] + rng.below(150)
-  within = requests.filter(size => size <= limit)
+  max_size = requests[0] + rng.below(150)
+  within = requests.filter(size => size <= max_size)
   spare = rng.below(within.size)
   kept = plain.trim(within, spare)
   rules = ["-n 1", "-n 4", "-n 3 --require 128", "-n 9 --max-step 100"][rng.below(4)]
   required: List<Int> = if rules.contains("--require") { [128] } else { [] }
   common = "-a {1 << rng.below(6)} --page 64 {rules}"
-  (options, input) = ("{common} --max-size {limit} --trim {spare}", one_per_line(requests))
+  (options, input) = ("{common} --max-size {max_size} --trim {spare}", one_per_line(requests))
   with_tool(() => {
     printed = run_command(options, input: input)
     header = run_command("{options} --format c", input: input)
     numbers = numbers_in(part_of(header.stdout, "/*", "static"))
-    (promised, size_class_max) = (numbers[0], numbers[2][0])
+    (promised, limit) = (numbers[0], numbers[2][0])
     rows = numbers_in(part_of(printed.stdout, "slabs\n", "\n\n"))
-    ending = if size_class_max < rows[rows.size - 1][1] { limit_line(size_class_max) } else { "" }
+    ending = if limit < rows[rows.size - 1][1] { limit_line(limit) } else { "" }
     expect printed == CommandResult {
       stdout: run_command(common, input: one_per_line(kept)).stdout + ending,
       stderr: left_out_by("--max-size", requests.size - within.size)
-        + said_by_trim(within, spare, required, size_class_max),
+        + said_by_trim(within, spare, required, limit),
     }
 
     counts = printed.stderr.lines().filter(line => line.contains("left out")).join("\n")
     expect numbers_in(counts).join([]).sum() + rows.sum(row => row[2]) == requests.size
 
     expect header.stderr == printed.stderr
-    expect requests.filter(size => size <= size_class_max) == kept
+    expect requests.filter(size => size <= limit) == kept
     expect promised == [rows.sum(row => row[3]), kept.sum()]
   })
 }

@@ -6,7 +6,7 @@ import ./trial { Trial }
 
 pub fn of(plan: Design, tested: Trial?) -> Text {
   summary = totals(plan.predicted(), tested) + baseline(plan)
-  [classes(plan), summary, lookup_table(plan.lookup) + served_limit(plan)].join("\n")
+  [classes(plan), summary, lookup_table(plan.lookup) + limit_line(plan)].join("\n")
 }
 
 fn classes(plan: Design) -> Text {
@@ -28,8 +28,8 @@ fn classes(plan: Design) -> Text {
     rows.push(numbers.map(number => "{number}"))
   }
 
-  limits = plan.constraints
-  "{counted(plan.classes.size, "class", "classes")}, aligned to {limits.rules.alignment}, on pages of {limits.page_size}\n"
+  constraints = plan.constraints
+  "{counted(plan.classes.size, "class", "classes")}, aligned to {constraints.rules.alignment}, on pages of {constraints.page_size}\n"
     + unicode.format_table(rows, [Align.right; 7])
 }
 
@@ -73,10 +73,10 @@ fn lookup_table(table: Lookup) -> Text {
 }
 
 // The table reaches the largest class, which may hold requests that the design left out.
-fn served_limit(plan: Design) -> Text {
-  if plan.max_request() == plan.largest_class() { return "" }
+fn limit_line(plan: Design) -> Text {
+  if plan.limit() == plan.largest_class() { return "" }
 
-  "the classes serve only requests of at most {plan.max_request()} bytes\n"
+  "the classes serve only requests of at most {plan.limit()} bytes\n"
 }
 
 // The report's numbers have no commas, so that a script can read them.

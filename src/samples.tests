@@ -25,6 +25,6 @@ pub fn design_for(requests: Histogram, alignment: Int, budget: Int) -> Design {
     page_size: 64,
     max_pages: 4,
     max_table_bytes: 1 << 16,
-    max_size: none,
+    cutoff: none,
   })
 }

@@ -10,9 +10,9 @@
 
 // A histogram, in the form that the search works on.
 pub data Demand {
-  sizes: List<Int>,   // Those that may be classes. The last one has to be.
-  before: List<Int>,  // How many requests the sizes before each one hold, and lastly all of them.
-  limits: List<Int>,  // The largest class that the rules allow for a run that starts at each size.
+  sizes: List<Int>,    // Those that may be classes. The last one has to be.
+  before: List<Int>,   // How many requests the sizes before each one hold, and lastly all of them.
+  reaches: List<Int>,  // The largest class that the rules allow for a run that starts at each size.
 }
 
 // The table for one price. Entry `end` is about just the first `end` sizes.
@@ -25,7 +25,7 @@ pub data Table {
 // The table is the evidence that the classes are the best.
 pub data Proposal { classes: List<Int>, table: Table }
 
-// The budget has to be enough for the limits.
+// The budget has to be enough to get to the last size within the reaches.
 pub fn propose(demand: Demand, budget: Int) -> Proposal {
   require budget >= 1
 
@@ -73,7 +73,7 @@ fn price_for(demand: Demand, budget: Int) -> Int {
   dear.price
 }
 
-pub fn Demand.allows(self, start: Int, end: Int) -> Bool { @sizes[end - 1] <= @limits[start] }
+pub fn Demand.allows(self, start: Int, end: Int) -> Bool { @sizes[end - 1] <= @reaches[start] }
 
 // The cost of the first `end` sizes if the last run starts at `start`, without its price.
 pub fn Demand.cost(self, costs: [i128], start: Int, end: Int) -> i128 {
@@ -111,7 +111,7 @@ fn fill_table(demand: Demand, price: Int) -> Table {
 }
 
 // Whether `late` overtakes `middle` before `middle` takes over from `early`, which it does either
-// by costing less or when `early` passes its limit.
+// by costing less or when `early` passes its reach.
 fn never_wins(demand: Demand, costs: [i128], early: Int, middle: Int, late: Int) -> Bool {
   // The costs can hold many prices each. But these starts are at most one run apart, so the gaps
   // between them fit in an Int.
@@ -119,7 +119,7 @@ fn never_wins(demand: Demand, costs: [i128], early: Int, middle: Int, late: Int)
   early_requests = demand.before[middle] - demand.before[early]
   late_requests = demand.before[late] - demand.before[middle]
   i128(late_gap) * early_requests <= i128(early_gap) * late_requests
-    and late_gap < demand.limits[early] * late_requests
+    and late_gap < demand.reaches[early] * late_requests
 }
 
 // Where the runs begin and end, from 0 up to the number of bins.

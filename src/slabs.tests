@@ -32,7 +32,7 @@ test "it agrees with laying the blocks out one by one" {
   }
 }
 
-test "a huge heap gets its slabs at once, even with no real limit on their size" {
+test "a huge heap gets its slabs at once, however many pages they may have" {
   expect choose(1000, 10_000_000_000, 4096, 1_000_000_000_000)
     == Slabs { pages: 125, blocks: 512, count: 19_531_250 }
   expect choose(24, 1_000_000_000_000, 4096, 1_000_000_000_000)

@@ -29,7 +29,7 @@ expect_line '^10000 classes'
 expect_line "^lost to rounding +$(waste_of report wide) +- "
 expect_line "^requested +$(awk '{ bytes += $1 * $2 } END { printf "%.0f", bytes }' wide) +- "
 
-# Nearly the largest heap that's accepted, with no real limit on a slab's pages.
+# Nearly the largest heap that's accepted, with the largest --max-pages.
 echo '1000 1000000000000000' | "$PROGRAM" --align 8 --max-pages 9223372036854775807 --no-test > report
 expect_line '^ +0 +1000 +1000000000000000 +0 +125 +512 +1953125000000$'
 

@@ -21,13 +21,13 @@ spec fn describes(demand: Demand, requests: Histogram, rules: Rules) -> Bool {
 spec fn describes_up_to(demand: Demand, bins: [Bin], rules: Rules, last: Int) -> Bool {
   sizes = demand.sizes
   demand.before.size == sizes.size + 1
-    and demand.limits.size == sizes.size
+    and demand.reaches.size == sizes.size
     and demand.before[sizes.size] == bins.sum(bin => bin.count)
     and every at, size in sizes {
       rules.alignment <= size <= last
         and size % rules.alignment == 0
         and demand.before[at] == held_by(bins, size - rules.alignment)
-        and rules.bounds_next(size - rules.alignment, last, demand.limits[at])
+        and rules.bounds_next(size - rules.alignment, last, demand.reaches[at])
     }
 }
 
@@ -87,7 +87,7 @@ spec fn run_end(sizes: [Int], end: Int, class: Int) -> Int {
 }
 
 // Walks up through the rival's classes. Each that holds more of the sizes makes a run that the
-// limits allow, and costs the rival at least what the table allows for that run.
+// reaches allow, and costs the rival at least what the table allows for that run.
 proof fn runs_cost_enough(
   demand: Demand,
   table: Table,

@@ -5,10 +5,10 @@ pub spec fn Rules.may_follow(self, previous: Int, class: Int) -> Bool {
   @is_small_step(previous, class) and every size in @required { size <= previous or size >= class }
 }
 
-// Whether no aligned class that may follow `previous`, up to `last`, is above `limit`.
-pub spec fn Rules.bounds_next(self, previous: Int, last: Int, limit: Int) -> Bool {
+// Whether no aligned class that may follow `previous`, up to `last`, is above `reach`.
+pub spec fn Rules.bounds_next(self, previous: Int, last: Int, reach: Int) -> Bool {
   every class: Int {
-    if class % @alignment == 0 and class <= last and @may_follow(previous, class) { class <= limit }
+    if class % @alignment == 0 and class <= last and @may_follow(previous, class) { class <= reach }
   }
 }
 
@@ -52,22 +52,22 @@ proof fn one_more_is_taken(
   largest: Int,
   last: Int,
   size: Int,
-  limit: Int,
+  reach: Int,
   count: Int,
 ) {
-  require rules.is_last_class(last, largest), 0 <= size < last, size <= limit <= last
-  require rules.bounds_next(size, last, limit), rules.take_by(count, largest, size, last)
-  claim rules.take_by(count + 1, largest, limit, last)
+  require rules.is_last_class(last, largest), 0 <= size < last, size <= reach <= last
+  require rules.bounds_next(size, last, reach), rules.take_by(count, largest, size, last)
+  claim rules.take_by(count + 1, largest, reach, last)
 
   prove every classes: List<Int> {
     if rules.allow(classes, largest) {
-      classes.count(class => class <= limit or limit == last) >= count + 1
+      classes.count(class => class <= reach or reach == last) >= count + 1
     }
   } by {
     next_class_follows(rules, classes, largest, last, size)
     next = smallest_fit(classes, size + 1)
     prove rules.may_follow(size, min(next, last))
-    prove min(next, last) <= limit
+    prove min(next, last) <= reach
   }
 }
 
