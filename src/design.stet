@@ -1,9 +1,9 @@
 // Puts a whole design together.
 part proofs/design
 
-import ./classes
+import ./classes { OverBudget }
 import ./histogram { Bin, Histogram }
-import ./lookup { Lookup }
+import ./lookup { Lookup, TableTooLarge }
 import ./rounding { Usage }
 import ./rules { Rules }
 import ./slabs { Slabs }
@@ -88,23 +88,39 @@ pub spec fn no_size_loses_more(sizes: [Int], alignment: Int, hundredths: Int) ->
   }
 }
 
-// The table would be above max_table_bytes whichever classes were chosen, even with the fewest that
-// the rules allow.
-pub data TableTooLong { bytes: i128, may_be_more: Bool, fewest_classes: Int }
+// The budget is too small, and the table would be too large with any budget.
+pub data OverBudgetAndTable { budget: OverBudget, table: TableTooLarge }
 
 // With a bound on the steps, the first class is the alignment, so the table has an entry for every
-// aligned size up to the last class. The search may try as many, so this has to come before it.
-fn check_table_length(requests: Histogram, constraints: Constraints) {
+// aligned size up to the last class. The search may try as many, so a table that's too large even
+// with the fewest classes has to be refused before it.
+fn check_table_before_search(requests: Histogram, constraints: Constraints) {
   rules = constraints.rules
   if rules.max_step is none { return }
 
-  fewest_classes = rules.fewest_classes(requests.largest())
-  entries = i128(rules.last_class(requests.largest()) / rules.alignment) + 1
-  width = lookup.entry_bytes(fewest_classes)
-  if entries * width > constraints.max_table_bytes {
-    may_be_more = lookup.entry_bytes(constraints.budget) > width
-    fail TableTooLong { bytes: entries * width, may_be_more, fewest_classes }
+  needed = rules.fewest_classes(requests.largest())
+  largest_class = rules.last_class(requests.largest())
+  width = lookup.entry_bytes(needed)
+  bytes = (i128(largest_class / rules.alignment) + 1) * width
+  if bytes <= constraints.max_table_bytes { return }
+
+  may_be_more = lookup.entry_bytes(constraints.budget) > width
+  table = TableTooLarge { bytes, largest_class, may_be_more }
+  if needed > constraints.budget {
+    fail OverBudgetAndTable { budget: OverBudget { needed }, table }
   }
+
+  fail table
+}
+
+// Whether no choice is within the budget, or within any below the one that the refusal names.
+pub spec fn is_justified(
+  refusal: OverBudget,
+  requests: Histogram,
+  constraints: Constraints,
+) -> Bool {
+  refusal.needed > constraints.budget
+    and constraints.rules.take_at_least(refusal.needed, requests.largest())
 }
 
 pub fn Design.new(requests: Histogram, constraints: Constraints) -> Design {
@@ -121,15 +137,8 @@ pub fn Design.new(requests: Histogram, constraints: Constraints) -> Design {
       and no_size_loses_more(result.sizes(), constraints.rules.alignment, bound.hundredths)
   }
 
-  // The budget is refused only if no choice is within it, or within any below the one that's named.
-  claim if fails classes.OverBudget(refusal) {
-    refusal.needed > constraints.budget
-      and constraints.rules.take_at_least(refusal.needed, requests.largest())
-  }
-
-  claim if fails TableTooLong(table) {
-    constraints.rules.take_at_least(table.fewest_classes, requests.largest())
-  }
+  claim if fails OverBudget(refusal) { is_justified(refusal, requests, constraints) }
+  claim if fails OverBudgetAndTable(both) { is_justified(both.budget, requests, constraints) }
 
   claim if succeeds {
     result.waste() == rounding.bytes_lost(requests.bins, result.sizes())
@@ -168,7 +177,7 @@ pub fn Design.new(requests: Histogram, constraints: Constraints) -> Design {
     }
   }
 
-  check_table_length(requests, constraints)
+  check_table_before_search(requests, constraints)
   sizes = classes.choose(requests, constraints.rules, constraints.budget)
   proof steps_are_bounded(constraints.rules, sizes)
   table = Lookup.new(sizes, constraints.max_table_bytes)
@@ -213,7 +222,7 @@ pub spec fn is_least_waste(waste: Int, bins: [Bin], alignment: Int, budget: Int)
 
 fn least_waste(requests: Histogram, alignment: Int, budget: Int) -> Int {
   claim if succeeds { is_least_waste(result, requests.bins, alignment, budget) }
-  claim never (fails classes.OverBudget(_))
+  claim never (fails OverBudget(_))
 
   rules = Rules { alignment }
   proof one_class_will_do(rules, requests.largest())

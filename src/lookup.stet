@@ -29,7 +29,12 @@ pub spec fn are_multiples(classes: [Int], shift: Shift) -> Bool {
   every class in classes { class % (1 << shift) == 0 }
 }
 
-pub data TooLarge { bytes: Int }
+// The table would take more bytes than it's allowed.
+pub data TableTooLarge {
+  bytes: i128,
+  largest_class: Int,
+  may_be_more: Bool = false,  // The classes aren't chosen yet, and may need wider entries.
+}
 
 pub fn Lookup.new(classes: [Int], max_bytes: Int) -> Lookup {
   require classes.size > 0 and classes[0] > 0, rounding.is_ascending(classes)
@@ -42,9 +47,10 @@ pub fn Lookup.new(classes: [Int], max_bytes: Int) -> Lookup {
   }
 
   shift = common_shift(classes)
-  steps = (classes[classes.size - 1] >> shift) + 1
+  largest_class = classes[classes.size - 1]
+  steps = (largest_class >> shift) + 1
   bytes = steps * entry_bytes(classes.size)
-  if bytes > max_bytes { fail TooLarge { bytes } }
+  if bytes > max_bytes { fail TableTooLarge { bytes, largest_class } }
 
   var entries = List<u32>()
   for step in 0..steps {

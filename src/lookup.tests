@@ -19,8 +19,13 @@ test "large classes that are far apart have a small table" {
 }
 
 test "a table that isn't small is refused before it's built" {
-  expect Lookup.new([16, 32, 80], 5) fails TooLarge { bytes: 6 }
-  expect Lookup.new([1, 1 << 60], 1 << 16) fails TooLarge { .. }
+  expect Lookup.new([16, 32, 80], 5) fails TableTooLarge {
+    bytes: 6,
+    largest_class: 80,
+    may_be_more: false,
+  }
+
+  expect Lookup.new([1, 1 << 60], 1 << 16) fails TableTooLarge { .. }
 }
 
 test "an entry is just wide enough for the last class's number" {

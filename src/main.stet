@@ -1,13 +1,13 @@
 // The command: reads the options and the histogram, and prints the design.
 import cli
 import io
-import system
 import ./byte_count { ByteCount, SizeList }
 import ./c_header
 import ./classes
 import ./design { Constraints, Design }
 import ./histogram { BadLine, Bin, Histogram }
 import ./lookup
+import ./command/messages { Stop, refusal, refusals, say }
 import ./percent { Percent }
 import ./region
 import ./report
@@ -62,11 +62,6 @@ type Positive = Int where it >= 1, "must be at least 1"
 // A page of 1 GiB is the largest in common use, and leaves room to add up the slabs in an Int.
 type PowerOfTwo = ByteCount
   where it.bytes <= 1 << 30 and it.bytes.is_power_of_two(), "must be a power of two, up to 1G"
-
-// Why a run ended early.
-data Stop { exit_code: u8, message: Text }
-
-fn refusal(message: Str) -> Stop { Stop { exit_code: 2, message } }
 
 fn read_histogram(options: Options) -> Histogram {
   // No line that's refused is skipped.
@@ -192,21 +187,19 @@ fn trim(take requests: Histogram, options: Options) -> Kept {
 fn say_nothing_trimmed(largest: Bin) {
   claim Log.line.calls.size == 1
 
-  Log.line(
-    "sizeclass: --trim took nothing: {largest.count} requests have the largest size, {largest.size}"
-  )
+  say("--trim took nothing: {largest.count} requests have the largest size, {largest.size}")
 }
 
 fn say_limit_lowered(limit: Int, required: Int) {
   claim Log.line.calls.size == 1
 
-  Log.line("sizeclass: --trim lowered the limit to {limit}, below the required size {required}")
+  say("--trim lowered the limit to {limit}, below the required size {required}")
 }
 
 fn say_left_out(option: Str, count: Int) {
   claim Log.line.calls.size == 1
 
-  Log.line("sizeclass: requests left out by {system.unquoted_line(option)}: {count}")
+  say("requests left out by {option}: {count}")
 }
 
 // Whether just one line has given that number for the option, or none has if it's 0.
@@ -259,32 +252,33 @@ fn make_design(kept: Kept, options: Options) -> Design {
     cutoff: kept.cutoff,
   }
 
-  ends_at_required = constraints.rules.end_at_required(kept.requests.largest())
   Design.new(kept.requests, constraints) catch e {
-    fail refusal(match e {
-      classes.OverBudget(budget) => over_budget(budget.needed)
-      classes.TooManyBytes(_) => "the largest class times the number of requests is above 2^60"
-      lookup.TooLarge(table) => over_table("{table.bytes} bytes", ends_at_required)
-      design.TableTooLong(table) => {
-        // If the budget is too small as well, the user needs to know both.
-        if table.fewest_classes > options.classes {
-          Log.line("sizeclass: {system.unquoted_line(over_budget(table.fewest_classes))}")
-        }
-
-        over_table(
-          "{table.bytes} bytes{if table.may_be_more { " or more" } else { "" }}",
-          ends_at_required,
-        )
-      }
-    })
+    fail match e {
+      classes.OverBudget(budget) => refusal(over_budget(budget))
+      classes.TooManyBytes(_) =>
+        refusal("the largest class times the number of requests is above 2^60")
+      lookup.TableTooLarge(table) => refusal(over_table(table, constraints.rules))
+      design.OverBudgetAndTable(both) =>
+        refusals([over_budget(both.budget), over_table(both.table, constraints.rules)])
+    }
   }
 }
 
-fn over_budget(needed: Int) -> Text { "at least {needed} classes are needed: raise --classes" }
+fn over_budget(budget: classes.OverBudget) -> Text {
+  "at least {budget.needed} classes are needed: raise --classes"
+}
 
-fn over_table(size: Str, ends_at_required: Bool) -> Text {
-  advice = if ends_at_required { "lower the largest size in --require" } else { "set --max-size" }
-  "the lookup table would take {size}: {advice}, or raise --max-table"
+fn over_table(table: lookup.TableTooLarge, rules: Rules) -> Text {
+  or_more = if table.may_be_more { " or more" } else { "" }
+
+  // Leaving out requests can't lower a class that's required.
+  advice = if rules.required.has(table.largest_class) {
+    "lower the largest size in --require"
+  } else {
+    "set --max-size"
+  }
+
+  "the lookup table would take {table.bytes} bytes{or_more}: {advice}, or raise --max-table"
 }
 
 // A test is long if it has more than either of these.
@@ -301,8 +295,8 @@ fn announce_if_long(plan: Design, requests: Histogram) {
 fn announce(requests: Int, slab_bytes: Int) {
   claim Log.line.calls.size == 1
 
-  Log.line(
-    "sizeclass: a long test is starting (requests: {requests}, bytes of slabs: {slab_bytes}); --no-test skips it"
+  say(
+    "a long test is starting (requests: {requests}, bytes of slabs: {slab_bytes}); --no-test skips it"
   )
 }
 
@@ -317,7 +311,7 @@ fn test_design(plan: Design, requests: Histogram, options: Options) -> Trial {
         refusal("a region of {region.bytes} bytes can't be addressed: lower --region")
       trial.Discrepancy(found) => Stop {
         exit_code: 1,
-        message: "the test failed: {found}, where {plan.predicted()} was predicted",
+        reasons: ["the test failed: {found}, where {plan.predicted()} was predicted"],
       }
     }
   }
@@ -449,7 +443,7 @@ fn run(options: Options) {
   }
 
   io.with_stdout(add => add(output)) catch e {
-    fail Stop { exit_code: 3, message: "the output is incomplete: {e}" }
+    fail Stop { exit_code: 3, reasons: ["the output is incomplete: {e}"] }
   }
 }
 
@@ -469,7 +463,8 @@ fn main() -> u8 {
 
   options = cli.read<Options>("sizeclass") catch e { return cli.report(e) }
   run(options) catch stop {
-    return io.report(stop.exit_code, "sizeclass: {system.unquoted_line(stop.message)}")
+    for reason in stop.reasons { say(reason) }
+    return stop.exit_code
   }
 
   0

@@ -48,9 +48,6 @@ pub fn Rules.last_class(self, largest: Int) -> Int {
   max(@need(largest), @required.last() else 0)
 }
 
-// Whether the last class is a required size, so that leaving out requests can't lower it.
-pub fn Rules.end_at_required(self, largest: Int) -> Bool { @required.has(@last_class(largest)) }
-
 // The largest class, up to `last`, that may come straight after `previous`.
 pub fn Rules.reach(self, previous: Int, last: Int) -> Int {
   require 0 <= previous <= last
