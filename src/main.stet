@@ -1,86 +1,18 @@
 // The command: reads the options and the histogram, and prints the design.
 import cli
 import io
-import ./byte_count { ByteCount, SizeList }
 import ./c_header
 import ./classes
-import ./design { Constraints, Design }
-import ./histogram { BadLine, Bin, Histogram }
-import ./lookup
 import ./command/messages { Stop, refusal, refusals, say }
-import ./percent { Percent }
+import ./command/options { Options, is_required, requires_none_above }
+import ./command/reading { read_histogram }
+import ./design { Constraints, Design }
+import ./histogram { Bin, Histogram }
+import ./lookup
 import ./region
 import ./report
 import ./rules { Rules }
 import ./trial { Trial }
-
-// Designs an allocator's size classes from a histogram of its live requests.
-// Each line of FILE, or of standard input, is SIZE COUNT, or just SIZE for one request.
-data Options {
-  file: cli.FileOrDash?,
-  align: PowerOfTwo = ByteCount { bytes: 16 },  // make every class a multiple of this
-  classes: Positive = 32,  // use at most this many classes
-  required: List<SizeList>,  // make these sizes classes, such as 64,4K,32K
-  max_step: Percent?,  // put each class at most this far above the one before, such as 12.5
-  max_size: ByteCount?,  // leave out larger requests, for a page allocator to serve
-  trim: Whole = 0,  // leave out up to this many requests, largest first, in whole sizes
-  page: PowerOfTwo = ByteCount { bytes: 4096 },  // the size of a page
-  max_pages: Positive = 16,  // the most pages in a slab, unless one block needs more
-  max_table: ByteCount = ByteCount { bytes: 64 << 10 },  // the largest lookup table to accept
-  region: ByteCount = ByteCount { bytes: 256 << 20 },  // the most memory to test in
-  no_test: Bool,  // skip the test, which writes every byte of every request
-  format: Format = :report,  // print a report, or a header for C
-}
-  where align.bytes <= page.bytes, "--align is above --page",
-    required.all(list => list.sizes.all(size => size > 0 and size % align.bytes == 0)),
-    "each size in --require must be a positive multiple of the alignment"
-
-Options is cli.Cli {
-  file as "FILE",
-  align as "-a --align BYTES",
-  classes as "-n --classes N",
-  required as "--require LIST",
-  max_step as "--max-step PERCENT",
-  max_size as "--max-size BYTES",
-  trim as "--trim N",
-  page as "--page BYTES",
-  max_table as "--max-table BYTES",
-  region as "--region BYTES",
-  format as "--format"
-}
-
-fn Options.required_sizes(self) -> List<Int> {
-  claim every size: Int { result.has(size) == is_required(size, self) }
-
-  @required.flat_map(list => list.sizes)
-}
-
-type Format = report | c
-type Whole = Int where it >= 0, "must be at least 0"
-type Positive = Int where it >= 1, "must be at least 1"
-
-// A page of 1 GiB is the largest in common use, and leaves room to add up the slabs in an Int.
-type PowerOfTwo = ByteCount
-  where it.bytes <= 1 << 30 and it.bytes.is_power_of_two(), "must be a power of two, up to 1G"
-
-fn read_histogram(options: Options) -> Histogram {
-  // No line that's refused is skipped.
-  claim if succeeds { histogram.Builder.add_line never failed }
-  claim if succeeds { histogram.Builder.finish returned some(result) }
-
-  var builder = histogram.Builder.new(), line_number = 0
-  io.reader_or_stdin(options.file?.path()).each_line(line => {
-    line_number += 1
-    builder.add_line(line)
-  }) catch e {
-    match e {
-      BadLine(problem) => fail refusal("line {line_number}: {problem}")
-      io.Error(problem) => fail refusal("{problem}")
-    }
-  }
-
-  builder.finish() else fail refusal("there are no requests to design for")
-}
 
 fn without_large(requests: Histogram, options: Options) -> Histogram {
   claim if succeeds {
@@ -210,14 +142,6 @@ spec fn is_said_once(option: Str, left_out: Int) -> Bool {
     say_left_out.calls.size == 1
       and any say_left_out(name, count) returned _ { name == option and count == left_out }
   }
-}
-
-spec fn is_required(size: Int, options: Options) -> Bool {
-  any list in options.required { list.sizes.has(size) }
-}
-
-spec fn requires_none_above(most: Int, options: Options) -> Bool {
-  every size: Int { size <= most or not is_required(size, options) }
 }
 
 // Whether just one line has given the limit and the largest required size, or none has if every
