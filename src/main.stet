@@ -1,154 +1,41 @@
-// The command: reads the options and the histogram, and prints the design.
+// The command. `run` reads the histogram, leaves out the large requests, makes a design, tests it
+// and prints it. Each step before the printing has a module in command/, and the claims here say
+// how the steps fit together.
 import cli
 import io
 import ./c_header
-import ./classes
-import ./command/leaving_out { Kept, is_told_if_cut_short, trim, without_large }
-import ./command/messages { Stop, refusal, refusals, say }
-import ./command/options { Options, is_required, requires_none_above }
+import ./command/designing { is_asked_for, make_design }
+import ./command/leaving_out { is_told_if_cut_short, trim, without_large }
+import ./command/messages { Stop, say }
+import ./command/options { Options }
 import ./command/reading { read_histogram }
-import ./design { Constraints, Design }
-import ./histogram { Histogram }
-import ./lookup
+import ./command/testing { is_announced_if_long, test_design }
+import ./design { Design }
 import ./region
 import ./report
-import ./rules { Rules }
 import ./trial { Trial }
 
-fn make_design(kept: Kept, options: Options) -> Design {
-  claim if succeeds { result.can_be_carved() }
-  claim if succeeds { requires_none_above(result.largest_class(), options) }
+fn main() -> u8 {
+  claim before run(options) { cli.read<Options>(_, _, _, _, _) returned options }
+  claim if trial.run failed trial.Discrepancy(_) { result == 1 }
+  claim if run returned _ { result == 0 }
+  claim after cli.read<Options>(_, _, _, _, _) returned _ { run called }
 
-  // Both are powers of two, and the page is the larger.
-  prove options.page.bytes % options.align.bytes == 0
+  // A run that ends early says so, and prints nothing unless it was the printing that failed.
+  claim if run failed _ { result != 0 and (result == 3 or io.with_stdout never called) }
+  claim never uses Stdout except [io.with_stdout, cli.read, cli.report]
+  claim never uses io.with_stdout except [run]
 
-  var required = options.required_sizes()
-  required.sort()
-  required.dedup()
+  // A run that's refused announces no test.
+  claim if result == 2 { testing.announce never called }
 
-  constraints = Constraints {
-    rules: Rules { alignment: options.align.bytes, required, max_step: options.max_step },
-    budget: options.classes,
-    page_size: options.page.bytes,
-    max_pages: options.max_pages,
-    max_table_bytes: options.max_table.bytes,
-    cutoff: kept.cutoff,
+  options = cli.read<Options>("sizeclass") catch e { return cli.report(e) }
+  run(options) catch stop {
+    for reason in stop.reasons { say(reason) }
+    return stop.exit_code
   }
 
-  Design.new(kept.requests, constraints) catch e {
-    fail match e {
-      classes.OverBudget(budget) => refusal(over_budget(budget))
-      classes.TooManyBytes(_) =>
-        refusal("the largest class times the number of requests is above 2^60")
-      lookup.TableTooLarge(table) => refusal(over_table(table, constraints.rules))
-      design.OverBudgetAndTable(both) =>
-        refusals([over_budget(both.budget), over_table(both.table, constraints.rules)])
-    }
-  }
-}
-
-fn over_budget(budget: classes.OverBudget) -> Text {
-  "at least {budget.needed} classes are needed: raise --classes"
-}
-
-fn over_table(table: lookup.TableTooLarge, rules: Rules) -> Text {
-  or_more = if table.may_be_more { " or more" } else { "" }
-
-  // Leaving out requests can't lower a class that's required.
-  advice = if rules.required.has(table.largest_class) {
-    "lower the largest size in --require"
-  } else {
-    "set --max-size"
-  }
-
-  "the lookup table would take {table.bytes} bytes{or_more}: {advice}, or raise --max-table"
-}
-
-// A test is long if it has more than either of these.
-const long_test_requests = 100_000_000
-const long_test_slab_bytes = 2 << 30
-
-fn announce_if_long(plan: Design, requests: Histogram) {
-  slab_bytes = plan.predicted().all()
-  if requests.requests > long_test_requests or slab_bytes > long_test_slab_bytes {
-    announce(requests.requests, slab_bytes)
-  }
-}
-
-fn announce(requests: Int, slab_bytes: Int) {
-  claim Log.line.calls.size == 1
-
-  say(
-    "a long test is starting (requests: {requests}, bytes of slabs: {slab_bytes}); --no-test skips it"
-  )
-}
-
-fn test_design(plan: Design, requests: Histogram, options: Options) -> Trial {
-  proved require plan.can_be_carved()
-
-  trial.run(plan, requests, options.region.bytes, () => announce_if_long(plan, requests)) catch e {
-    fail match e {
-      trial.SlabTooLarge(slab) =>
-        refusal("a slab of {slab.bytes} bytes doesn't fit in the region: raise --region")
-      trial.RegionTooLarge(region) =>
-        refusal("a region of {region.bytes} bytes can't be addressed: lower --region")
-      trial.Discrepancy(found) => Stop {
-        exit_code: 1,
-        reasons: ["the test failed: {found}, where {plan.predicted()} was predicted"],
-      }
-    }
-  }
-}
-
-spec fn is_asked_for(constraints: Constraints, options: Options) -> Bool {
-  constraints.rules.alignment == options.align.bytes
-    and (every size: Int {
-      constraints.rules.required.has(size) == is_required(size, options)
-    })
-    and constraints.rules.max_step == options.max_step
-    and constraints.budget == options.classes
-    and constraints.page_size == options.page.bytes
-    and constraints.max_pages == options.max_pages
-    and constraints.max_table_bytes == options.max_table.bytes
-}
-
-// Whether this run made the design, and has seen it pass its test or was told to skip that.
-spec fn is_fit_to_print(plan: Design, options: Options) -> Bool {
-  Design.new returned plan and (options.no_test or trial.run(plan: plan) returned _)
-}
-
-// Whether the requests that were read and are within the limit are just those that were counted.
-spec fn serves_just_what_it_counted(plan: Design) -> Bool {
-  any read_histogram(_) returned all {
-    any Design.new(counted, _) returned made {
-      made == plan and every bin in all.bins { (bin.size <= plan.limit()) == counted.bins.has(bin) }
-    }
-  }
-}
-
-spec fn is_limit_within_max_size_and_table(plan: Design, options: Options) -> Bool {
-  (options.max_size is not some(max_size) or plan.limit() <= max_size.bytes)
-    and plan.limit() <= (plan.lookup.entries.size - 1) << plan.lookup.shift
-}
-
-// Whether a trim that took any request has said so if it left a required size above the limit.
-spec fn is_told_if_trim_cut_short(plan: Design, options: Options) -> Bool {
-  any trim(given, _) returned kept {
-    kept.requests == given or is_told_if_cut_short(plan.limit(), options)
-  }
-}
-
-// Whether a long test has been announced once, with its own numbers, or a short one not at all.
-spec fn is_announced_if_long(plan: Design, requests: Histogram) -> Bool {
-  slab_bytes =
-    plan.classes.sum(class => class.slabs.count * class.slabs.pages) * plan.constraints.page_size
-  if requests.requests > 100_000_000 or slab_bytes > 2_147_483_648 {
-    announce.calls.size == 1 and any announce(count, bytes) returned _ {
-      count == requests.requests and bytes == slab_bytes
-    }
-  } else {
-    announce never called
-  }
+  0
 }
 
 fn run(options: Options) {
@@ -175,7 +62,7 @@ fn run(options: Options) {
     any trim(_, _) returned kept { is_announced_if_long(plan, kept.requests) }
   }
 
-  claim if options.no_test { announce never called }
+  claim if options.no_test { testing.announce never called }
 
   // Whatever the format, an untested design goes out only with --no-test.
   claim before io.with_stdout(_) { options.no_test or trial.run returned _ }
@@ -230,25 +117,28 @@ fn run(options: Options) {
   }
 }
 
-fn main() -> u8 {
-  claim before run(options) { cli.read<Options>(_, _, _, _, _) returned options }
-  claim if trial.run failed trial.Discrepancy(_) { result == 1 }
-  claim if run returned _ { result == 0 }
-  claim after cli.read<Options>(_, _, _, _, _) returned _ { run called }
+// Whether this run made the design, and has seen it pass its test or was told to skip that.
+spec fn is_fit_to_print(plan: Design, options: Options) -> Bool {
+  Design.new returned plan and (options.no_test or trial.run(plan: plan) returned _)
+}
 
-  // A run that ends early says so, and prints nothing unless it was the printing that failed.
-  claim if run failed _ { result != 0 and (result == 3 or io.with_stdout never called) }
-  claim never uses Stdout except [io.with_stdout, cli.read, cli.report]
-  claim never uses io.with_stdout except [run]
-
-  // A run that's refused announces no test.
-  claim if result == 2 { announce never called }
-
-  options = cli.read<Options>("sizeclass") catch e { return cli.report(e) }
-  run(options) catch stop {
-    for reason in stop.reasons { say(reason) }
-    return stop.exit_code
+// Whether the requests that were read and are within the limit are just those that were counted.
+spec fn serves_just_what_it_counted(plan: Design) -> Bool {
+  any read_histogram(_) returned all {
+    any Design.new(counted, _) returned made {
+      made == plan and every bin in all.bins { (bin.size <= plan.limit()) == counted.bins.has(bin) }
+    }
   }
+}
 
-  0
+spec fn is_limit_within_max_size_and_table(plan: Design, options: Options) -> Bool {
+  (options.max_size is not some(max_size) or plan.limit() <= max_size.bytes)
+    and plan.limit() <= (plan.lookup.entries.size - 1) << plan.lookup.shift
+}
+
+// Whether a trim that took any request has said so if it left a required size above the limit.
+spec fn is_told_if_trim_cut_short(plan: Design, options: Options) -> Bool {
+  any trim(given, _) returned kept {
+    kept.requests == given or is_told_if_cut_short(plan.limit(), options)
+  }
 }
