@@ -2,15 +2,16 @@
 import random
 import server/scenarios { CommandResult, run_command, write_file }
 import ./plain
+import ./runs/expected {
+  Header, after_saying, left_out_by, limit_line, lowered_limit, refused, refused_for_budget,
+  refused_for_line, refused_for_region, refused_for_required, refused_for_slab, refused_for_sums,
+  refused_for_table, took_nothing,
+}
 
 const sample = "# size count\n8 100\n24 50\n30 40\n100 10\n1000\n"
 
 fn with_tool(scene: fn()) {
   scenarios.run(main, autostart: false, files: [("in", sample)], scene)
-}
-
-fn refused(message: Str) -> CommandResult {
-  CommandResult { exit_code: 2, stderr: "sizeclass: {message}\n" }
 }
 
 test "a histogram comes from a file or from standard input" with scenarios {
@@ -25,10 +26,8 @@ test "a histogram comes from a file or from standard input" with scenarios {
 test "input that can't be used is refused" with scenarios {
   with_tool(() => {
     expect run_command("x") == refused("\"x\": no such file or folder")
-    expect run_command("", input: "8 1\n\n8 x\n")
-      == refused("line 3: expected SIZE or SIZE COUNT, in decimal digits")
-    expect run_command("-", input: "# sizes\n24 10\n\n40 1 1\n")
-      == refused("line 4: expected SIZE or SIZE COUNT, in decimal digits")
+    expect run_command("", input: "8 1\n\n8 x\n") == refused_for_line(3)
+    expect run_command("-", input: "# sizes\n24 10\n\n40 1 1\n") == refused_for_line(4)
     expect run_command("", input: "8 100 # a\r24 50\r4000 1\r")
       == refused("line 1: a carriage return is inside it: end lines with LF or CR LF")
     expect run_command("", input: "# nothing\n8 0\n")
@@ -72,8 +71,7 @@ test "every line of a file is counted once, or is refused by its number" (seed: 
     rows = numbers_in(part_of(result.stdout, "slabs\n", "\n\n"))
     expect rows.map(row => (row[1], row[2])) == expected
     expect run_command("-a 1 --no-test", input: good) == result
-    expect run_command("--no-test", input: bad)
-      == refused("line {bad_at + 1}: expected SIZE or SIZE COUNT, in decimal digits")
+    expect run_command("--no-test", input: bad) == refused_for_line(bad_at + 1)
   })
 }
 
@@ -92,8 +90,7 @@ test "numbers and sums above 2^60 are refused" with scenarios {
       == refused("line 1: a number is above 2^60")
     expect run_command("--no-test", input: "1 {most}\n1")
       == refused("line 2: the counts add up to more than 2^60")
-    expect run_command("--no-test -a 2", input: "1 {most}")
-      == refused("the largest class times the number of requests is above 2^60")
+    expect run_command("--no-test -a 2", input: "1 {most}") == refused_for_sums()
   })
 }
 
@@ -150,8 +147,7 @@ test "a table of many classes is printed whole, with its size in wide entries" w
 
 test "a design whose table isn't small is refused" with scenarios {
   with_tool(() => {
-    expect run_command("", input: "16\n2097152\n")
-      == refused("the lookup table would take 131073 bytes: set --max-size, or raise --max-table")
+    expect run_command("", input: "16\n2097152\n") == refused_for_table("131073 bytes")
     expect run_command("--max-table 129K", input: "16\n2097152\n").exit_code == 0
   })
 }
@@ -159,8 +155,7 @@ test "a design whose table isn't small is refused" with scenarios {
 test "the region's size can be chosen, and the test can be skipped" with scenarios {
   with_tool(() => {
     expect run_command("in --region 8K").stdout.contains("a region of 8192 bytes, in 2 rounds\n")
-    expect run_command("in --region 1K")
-      == refused("a slab of 4096 bytes doesn't fit in the region: raise --region")
+    expect run_command("in --region 1K") == refused_for_slab(4096)
 
     untested = run_command("--no-test", input: "15 1000000000000000").stdout
     expect untested.contains("lost to rounding   1000000000000000         -    6.25%\n")
@@ -172,55 +167,33 @@ test "a region that's too large to address is refused, but only if the heap woul
     with scenarios {
   with_tool(() => {
     expect run_command("-a 1 --region 1000000000G", input: "1 {1 << 60}")
-      == refused("a region of 1073741824000000000 bytes can't be addressed: lower --region")
+      == refused_for_region(1073741824000000000)
     expect run_command("in --region 1000000000G") == run_command("in")
   })
 }
 
 test "a header is tested too, unless the test is skipped" with scenarios {
   with_tool(() => {
-    expect run_command("in --format c --region 1K")
-      == refused("a slab of 4096 bytes doesn't fit in the region: raise --region")
+    expect run_command("in --format c --region 1K") == refused_for_slab(4096)
     expect run_command("in --format c --region 1K --no-test") == run_command("in --format c")
   })
 }
 
 test "a C header, worked by hand" with scenarios {
-  expected = """
-    /* Written by sizeclass. Rounding loses 32 bytes, on top of 208 requested. */
-    #ifndef SIZE_CLASSES_H
-    #define SIZE_CLASSES_H
+  header = Header {
+    lost: 32,
+    requested: 208,
+    limit: 48,
+    page: 64,
+    sizes: [16, 48],
+    pages: [1, 3],
+    table: [0, 0, 1, 1],
+    shift: 4,
+  }
 
-    #include <stdint.h>
-
-    #define SIZE_CLASS_COUNT 2
-    #define SIZE_CLASS_MAX 48
-    #define SIZE_CLASS_ALIGNMENT 16
-    #define SIZE_CLASS_PAGE 64
-
-    static const uint64_t size_class_bytes[2] = \{
-      16, 48,
-    };
-
-    static const uint64_t size_class_pages[2] = \{
-      1, 3,
-    };
-
-    static const uint8_t size_class_table[4] = \{
-      0, 0, 1, 1,
-    };
-
-    /* Returns the smallest class that holds size, which must be at most SIZE_CLASS_MAX. */
-    static inline unsigned size_class_of(uint64_t size) \{
-      return size_class_table[(size + 15) >> 4];
-    }
-
-    #endif
-
-    """
   with_tool(() => {
     expect run_command("--format c --page 64", input: "16 3\n40 4\n")
-      == CommandResult { stdout: expected }
+      == CommandResult { stdout: header.text() }
   })
 }
 
@@ -302,7 +275,7 @@ test "requests above --max-size are left out, and counted" with scenarios {
       == CommandResult { stdout: run_command("in").stdout + limit_line(1000) }
     expect run_command("in --max-size 99") == CommandResult {
       stdout: run_command("", input: "8 100\n24 50\n30 40\n").stdout,
-      stderr: "sizeclass: requests left out by --max-size: 11\n",
+      stderr: left_out_by("--max-size", 11),
     }
 
     expect run_command("in --max-size 7") == refused("every request is above --max-size")
@@ -310,44 +283,19 @@ test "requests above --max-size are left out, and counted" with scenarios {
 }
 
 test "the header doesn't offer to serve requests that were left out" with scenarios {
-  expected = """
-    /* Written by sizeclass. Rounding loses 12 bytes, on top of 100 requested. */
-    #ifndef SIZE_CLASSES_H
-    #define SIZE_CLASSES_H
+  header = Header {
+    lost: 12,
+    requested: 100,
+    limit: 100,
+    sizes: [112],
+    pages: [1],
+    table: [0, 0, 0, 0, 0, 0, 0, 0],
+    shift: 4,
+  }
 
-    #include <stdint.h>
-
-    #define SIZE_CLASS_COUNT 1
-    #define SIZE_CLASS_MAX 100
-    #define SIZE_CLASS_ALIGNMENT 16
-    #define SIZE_CLASS_PAGE 4096
-
-    static const uint64_t size_class_bytes[1] = \{
-      112,
-    };
-
-    static const uint64_t size_class_pages[1] = \{
-      1,
-    };
-
-    static const uint8_t size_class_table[8] = \{
-      0, 0, 0, 0, 0, 0, 0, 0,
-    };
-
-    /* Returns the smallest class that holds size, which must be at most SIZE_CLASS_MAX. */
-    static inline unsigned size_class_of(uint64_t size) \{
-      return size_class_table[(size + 15) >> 4];
-    }
-
-    #endif
-
-    """
   with_tool(() => {
     expect run_command("--max-size 100 --format c", input: "100 1\n105 1000000\n")
-      == CommandResult {
-        stdout: expected,
-        stderr: "sizeclass: requests left out by --max-size: 1000000\n",
-      }
+      == CommandResult { stdout: header.text(), stderr: left_out_by("--max-size", 1000000) }
   })
 }
 
@@ -409,15 +357,12 @@ test "a test that's skipped or refused isn't announced, nor are requests that we
     long = "16 {1 << 50}\n"
     skipped = run_command("--no-test", input: long)
     expect skipped.exit_code == 0 and skipped.stderr == ""
-    expect run_command("--max-table 1", input: long)
-      == refused("the lookup table would take 2 bytes: set --max-size, or raise --max-table")
-    expect run_command("--region 1K", input: long)
-      == refused("a slab of 4096 bytes doesn't fit in the region: raise --region")
-    expect run_command("--region {1 << 49}", input: long)
-      == refused("a region of {1 << 49} bytes can't be addressed: lower --region")
+    expect run_command("--max-table 1", input: long) == refused_for_table("2 bytes")
+    expect run_command("--region 1K", input: long) == refused_for_slab(4096)
+    expect run_command("--region {1 << 49}", input: long) == refused_for_region(1 << 49)
     expect run_command("--max-size 8", input: long + "8\n") == CommandResult {
       stdout: run_command("", input: "8\n").stdout + limit_line(8),
-      stderr: "sizeclass: requests left out by --max-size: {1 << 50}\n",
+      stderr: left_out_by("--max-size", 1 << 50),
     }
   })
 }
@@ -532,11 +477,9 @@ test "a required size that isn't a positive multiple of the alignment is refused
 
 test "required classes count against the budget, --max-table and 2^60" with scenarios {
   with_tool(() => {
-    expect run_command("in -n 2 --require 32,64,32")
-      == refused("at least 3 classes are needed: raise --classes")
+    expect run_command("in -n 2 --require 32,64,32") == refused_for_budget(3)
     expect run_command("in --require 2M") == refused_for_required("131073 bytes")
-    expect run_command("in -a 1 --require {Int.max_value()}")
-      == refused("the largest class times the number of requests is above 2^60")
+    expect run_command("in -a 1 --require {Int.max_value()}") == refused_for_sums()
   })
 }
 
@@ -579,50 +522,22 @@ test "a bound on the steps adds classes between the requests" with scenarios {
 
 test "both options go into a header, which stays within --max-size" with scenarios {
   input = "100 50\n1000 3\n1101 9\n"
-  expected = """
-    /* Written by sizeclass. Rounding loses 1472 bytes, on top of 8000 requested. */
-    #ifndef SIZE_CLASSES_H
-    #define SIZE_CLASSES_H
+  header = Header {
+    lost: 1472,
+    requested: 8000,
+    limit: 1100,
+    alignment: 64,
+    sizes: [64, 128, 192, 256, 320, 384, 448, 512, 576, 640, 704, 768, 832, 896, 960, 1024, 1152],
+    pages: [1, 1, 1, 1, 1, 1, 1, 1, 1, 1, 2, 1, 2, 1, 1, 1, 2],
+    table: [0, 0, 1, 2, 3, 4, 5, 6, 7, 8, 9, 10, 11, 12, 13, 14, 15, 16, 16],
+    shift: 6,
+  }
 
-    #include <stdint.h>
-
-    #define SIZE_CLASS_COUNT 17
-    #define SIZE_CLASS_MAX 1100
-    #define SIZE_CLASS_ALIGNMENT 64
-    #define SIZE_CLASS_PAGE 4096
-
-    static const uint64_t size_class_bytes[17] = \{
-      64, 128, 192, 256, 320, 384, 448, 512, 576, 640, 704, 768, 832, 896, 960, 1024,
-      1152,
-    };
-
-    static const uint64_t size_class_pages[17] = \{
-      1, 1, 1, 1, 1, 1, 1, 1, 1, 1, 2, 1, 2, 1, 1, 1,
-      2,
-    };
-
-    static const uint8_t size_class_table[19] = \{
-      0, 0, 1, 2, 3, 4, 5, 6, 7, 8, 9, 10, 11, 12, 13, 14,
-      15, 16, 16,
-    };
-
-    /* Returns the smallest class that holds size, which must be at most SIZE_CLASS_MAX. */
-    static inline unsigned size_class_of(uint64_t size) \{
-      return size_class_table[(size + 63) >> 6];
-    }
-
-    #endif
-
-    """
   with_tool(() => {
     expect run_command(
       "-a 64 -n 18 --max-step 12.5 --require 1152 --max-size 1100 --format c",
       input: input,
-    )
-      == CommandResult {
-        stdout: expected,
-        stderr: "sizeclass: requests left out by --max-size: 9\n",
-      }
+    ) == CommandResult { stdout: header.text(), stderr: left_out_by("--max-size", 9) }
   })
 }
 
@@ -638,14 +553,9 @@ test "a bound that isn't a percentage is refused" with scenarios {
 test "a budget that's too small is refused with the smallest that would do" with scenarios {
   (options, input) = ("--max-step 25 --require 32K", "24 10\n6513 1\n")
   with_tool(() => {
-    expect run_command("-n 33 {options}", input: input)
-      == refused("at least 34 classes are needed: raise --classes")
+    expect run_command("-n 33 {options}", input: input) == refused_for_budget(34)
     expect run_command("-n 34 {options}", input: input).stdout.starts_with("34 classes")
   })
-}
-
-fn refused_for_table(size: Str) -> CommandResult {
-  refused("the lookup table would take {size}: set --max-size, or raise --max-table")
 }
 
 test "with a bound on the steps, a huge size is refused for its table at once" with scenarios {
@@ -661,11 +571,10 @@ test "with a bound on the steps, a huge size is refused for its table at once" w
       == refused_for_required("36893488147419103232 bytes")
 
     both = run_command("--max-step 0", input: huge)
-    expect both == CommandResult {
-      exit_code: 2,
-      stderr: "sizeclass: at least 62500000000 classes are needed: raise --classes\n"
-        + refused_for_table("250000000004 bytes").stderr,
-    }
+    expect both == after_saying(
+      refused_for_budget(62500000000).stderr,
+      refused_for_table("250000000004 bytes"),
+    )
   })
 }
 
@@ -715,10 +624,6 @@ test "with both options, the numbers agree with a plain model, and no size loses
   })
 }
 
-fn left_out_by(option: Str, count: Int) -> Text {
-  if count == 0 { "" } else { "sizeclass: requests left out by {option}: {count}\n" }
-}
-
 test "--trim counts requests, and not lines or sizes" with scenarios {
   input = "51904\n24 300\n415088 1\n40 200\n100 50\n73744\n51904 1\n900000 0\n"
   expected = """
@@ -747,41 +652,19 @@ test "--trim counts requests, and not lines or sizes" with scenarios {
 
 test "a header is for the requests that --trim kept" with scenarios {
   input = "24 300\n40 200\n100 50\n5000 2\n"
-  expected = """
-    /* Written by sizeclass. Rounding loses 9400 bytes, on top of 20200 requested. */
-    #ifndef SIZE_CLASSES_H
-    #define SIZE_CLASSES_H
+  header = Header {
+    lost: 9400,
+    requested: 20200,
+    limit: 112,
+    sizes: [48, 112],
+    pages: [1, 1],
+    table: [0, 0, 0, 0, 1, 1, 1, 1],
+    shift: 4,
+  }
 
-    #include <stdint.h>
-
-    #define SIZE_CLASS_COUNT 2
-    #define SIZE_CLASS_MAX 112
-    #define SIZE_CLASS_ALIGNMENT 16
-    #define SIZE_CLASS_PAGE 4096
-
-    static const uint64_t size_class_bytes[2] = \{
-      48, 112,
-    };
-
-    static const uint64_t size_class_pages[2] = \{
-      1, 1,
-    };
-
-    static const uint8_t size_class_table[8] = \{
-      0, 0, 0, 0, 1, 1, 1, 1,
-    };
-
-    /* Returns the smallest class that holds size, which must be at most SIZE_CLASS_MAX. */
-    static inline unsigned size_class_of(uint64_t size) \{
-      return size_class_table[(size + 15) >> 4];
-    }
-
-    #endif
-
-    """
   with_tool(() => {
     expect run_command("--trim 2 -n 2 --format c", input: input)
-      == CommandResult { stdout: expected, stderr: left_out_by("--trim", 2) }
+      == CommandResult { stdout: header.text(), stderr: left_out_by("--trim", 2) }
   })
 }
 
@@ -880,7 +763,7 @@ test "--trim has to be a whole number, and to leave a request" with scenarios {
     }
 
     expect run_command("--max-size 1K --trim 5", input: "24 3\n100 2\n5000 4\n")
-      == CommandResult { exit_code: 2, stderr: left_out_by("--max-size", 4) + none_left.stderr }
+      == after_saying(left_out_by("--max-size", 4), none_left)
     expect run_command("in --max-size 7 --trim 1") == refused("every request is above --max-size")
   })
 }
@@ -920,7 +803,7 @@ test "the budget, --max-table and 2^60 go by the requests that --trim kept" with
   (kept, strays) = ("24 10\n100 1\n", "{1 << 60} {1 << 50}\n")
   (options, message) = each(
     ("", ""),
-    ("--max-step 100 -n 3", refused("at least 4 classes are needed: raise --classes").stderr),
+    ("--max-step 100 -n 3", refused_for_budget(4).stderr),
     ("--max-table 7", refused_for_table("8 bytes").stderr),
   )
 
@@ -970,10 +853,6 @@ test "--trim agrees with a plain model, and every request is accounted for" (see
   })
 }
 
-fn lowered_limit(limit: Int, required: Int) -> Text {
-  "sizeclass: --trim lowered the limit to {limit}, below the required size {required}\n"
-}
-
 test "--trim says when it cuts the required range short" with scenarios {
   // The options, the stray request, and what follows the count on standard error.
   (options, stray, said) = each(
@@ -991,42 +870,20 @@ test "--trim says when it cuts the required range short" with scenarios {
 }
 
 test "a header whose largest required size was trimmed, worked by hand" with scenarios {
-  expected = """
-    /* Written by sizeclass. Rounding loses 2400 bytes, on top of 7200 requested. */
-    #ifndef SIZE_CLASSES_H
-    #define SIZE_CLASSES_H
+  header = Header {
+    lost: 2400,
+    requested: 7200,
+    limit: 255,
+    sizes: [32, 64, 256],
+    pages: [1, 1, 1],
+    table: [0, 0, 1, 2, 2, 2, 2, 2, 2],
+    shift: 5,
+  }
 
-    #include <stdint.h>
-
-    #define SIZE_CLASS_COUNT 3
-    #define SIZE_CLASS_MAX 255
-    #define SIZE_CLASS_ALIGNMENT 16
-    #define SIZE_CLASS_PAGE 4096
-
-    static const uint64_t size_class_bytes[3] = \{
-      32, 64, 256,
-    };
-
-    static const uint64_t size_class_pages[3] = \{
-      1, 1, 1,
-    };
-
-    static const uint8_t size_class_table[9] = \{
-      0, 0, 1, 2, 2, 2, 2, 2, 2,
-    };
-
-    /* Returns the smallest class that holds size, which must be at most SIZE_CLASS_MAX. */
-    static inline unsigned size_class_of(uint64_t size) \{
-      return size_class_table[(size + 31) >> 5];
-    }
-
-    #endif
-
-    """
   with_tool(() => {
     expect run_command("--trim 3 --require 256,64 --format c", input: "24 300\n256 1\n900 2\n")
       == CommandResult {
-        stdout: expected,
+        stdout: header.text(),
         stderr: left_out_by("--trim", 3) + lowered_limit(255, 256),
       }
   })
@@ -1101,8 +958,6 @@ test "what --trim did is said in either format, and before any refusal" (seed: u
     }
   })
 }
-
-fn limit_line(limit: Int) -> Text { "the classes serve only requests of at most {limit} bytes\n" }
 
 test "a report ends with the limit, if that's below the largest class" with scenarios {
   design = """
@@ -1224,12 +1079,6 @@ test "an allocator that goes by the report serves what was counted, and loses wh
   })
 }
 
-fn refused_for_required(size: Str) -> CommandResult {
-  refused(
-    "the lookup table would take {size}: lower the largest size in --require, or raise --max-table"
-  )
-}
-
 test "a table that ends at a required size is refused with advice about --require" with scenarios {
   (options, input, expected) = each(
     ("--require 16,2M --max-size 1K", "24", refused_for_required("131073 bytes")),
@@ -1244,11 +1093,8 @@ test "a table that ends at a required size is refused with advice about --requir
 
 test "advice about --require follows a refusal of the budget" with scenarios {
   with_tool(() => {
-    expect run_command("--require 2M --max-step 0", input: "24") == CommandResult {
-      exit_code: 2,
-      stderr: "sizeclass: at least 131072 classes are needed: raise --classes\n"
-        + refused_for_required("524292 bytes").stderr,
-    }
+    expect run_command("--require 2M --max-step 0", input: "24")
+      == after_saying(refused_for_budget(131072).stderr, refused_for_required("524292 bytes"))
   })
 }
 
@@ -1266,23 +1112,17 @@ test "a table's refusal names the option that its largest class comes from" (see
       refused_for_table("{bytes} bytes")
     }
 
-    expect drawn.run_with("--max-table {bytes - 1}")
-      == CommandResult { exit_code: 2, stderr: accepted.stderr + expected.stderr }
+    expect drawn.run_with("--max-table {bytes - 1}") == after_saying(accepted.stderr, expected)
   })
-}
-
-fn took_nothing(count: Int, size: Int) -> Text {
-  "sizeclass: --trim took nothing: {count} requests have the largest size, {size}\n"
 }
 
 test "--trim says why it took nothing, by the requests that --max-size kept" with scenarios {
   (input, said) = ("24 300\n2000016 3\n", took_nothing(3, 2_000_016))
-  too_large = refused_for_table("125002 bytes").stderr
+  too_large = refused_for_table("125002 bytes")
   with_tool(() => {
-    expect run_command("--trim 2", input: input)
-      == CommandResult { exit_code: 2, stderr: said + too_large }
+    expect run_command("--trim 2", input: input) == after_saying(said, too_large)
     expect run_command("--trim 2 --max-size 2M", input: input + "5000000 1\n")
-      == CommandResult { exit_code: 2, stderr: left_out_by("--max-size", 1) + said + too_large }
+      == after_saying(left_out_by("--max-size", 1) + said, too_large)
   })
 }
 
@@ -1383,63 +1223,32 @@ test "a heap that's larger than the region is measured in rounds" with scenarios
   with_tool(() => {
     expect run_command("--region 8K", input: "24 300\n100 50\n")
       == CommandResult { stdout: expected }
-    expect run_command("--region 4K", input: "24 300\n5000 1\n")
-      == refused("a slab of 8192 bytes doesn't fit in the region: raise --region")
+    expect run_command("--region 4K", input: "24 300\n5000 1\n") == refused_for_slab(8192)
   })
 }
 
 test "a slab goes above --max-pages only if one block needs more" with scenarios {
-  expected = """
-    /* Written by sizeclass. Rounding loses 0 bytes, on top of 4536 requested. */
-    #ifndef SIZE_CLASSES_H
-    #define SIZE_CLASSES_H
+  header = Header {
+    lost: 0,
+    requested: 4536,
+    limit: 1000,
+    alignment: 8,
+    page: 256,
+    sizes: [96, 1000],
+    pages: [3, 4],
+    table: List.filled(13, 0) + List.filled(113, 1),
+    shift: 3,
+  }
 
-    #include <stdint.h>
-
-    #define SIZE_CLASS_COUNT 2
-    #define SIZE_CLASS_MAX 1000
-    #define SIZE_CLASS_ALIGNMENT 8
-    #define SIZE_CLASS_PAGE 256
-
-    static const uint64_t size_class_bytes[2] = \{
-      96, 1000,
-    };
-
-    static const uint64_t size_class_pages[2] = \{
-      3, 4,
-    };
-
-    static const uint8_t size_class_table[126] = \{
-      0, 0, 0, 0, 0, 0, 0, 0, 0, 0, 0, 0, 0, 1, 1, 1,
-      1, 1, 1, 1, 1, 1, 1, 1, 1, 1, 1, 1, 1, 1, 1, 1,
-      1, 1, 1, 1, 1, 1, 1, 1, 1, 1, 1, 1, 1, 1, 1, 1,
-      1, 1, 1, 1, 1, 1, 1, 1, 1, 1, 1, 1, 1, 1, 1, 1,
-      1, 1, 1, 1, 1, 1, 1, 1, 1, 1, 1, 1, 1, 1, 1, 1,
-      1, 1, 1, 1, 1, 1, 1, 1, 1, 1, 1, 1, 1, 1, 1, 1,
-      1, 1, 1, 1, 1, 1, 1, 1, 1, 1, 1, 1, 1, 1, 1, 1,
-      1, 1, 1, 1, 1, 1, 1, 1, 1, 1, 1, 1, 1, 1,
-    };
-
-    /* Returns the smallest class that holds size, which must be at most SIZE_CLASS_MAX. */
-    static inline unsigned size_class_of(uint64_t size) \{
-      return size_class_table[(size + 7) >> 3];
-    }
-
-    #endif
-
-    """
   with_tool(() => {
     expect run_command("--page 256 --max-pages 3 -a 8 --format c", input: "96 16\n1000 3\n")
-      == CommandResult { stdout: expected }
+      == CommandResult { stdout: header.text() }
   })
 }
 
 test "a bound of 0 needs a class for every aligned size" with scenarios {
   with_tool(() => {
-    expect run_command("--max-step 0", input: "24 10\n2097152 1\n") == CommandResult {
-      exit_code: 2,
-      stderr: "sizeclass: at least 131072 classes are needed: raise --classes\n"
-        + refused_for_table("524292 bytes").stderr,
-    }
+    expect run_command("--max-step 0", input: "24 10\n2097152 1\n")
+      == after_saying(refused_for_budget(131072).stderr, refused_for_table("524292 bytes"))
   })
 }
