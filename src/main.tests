@@ -3,9 +3,13 @@ import random
 import server/scenarios { CommandResult, run_command, write_file }
 import ./plain
 import ./runs/expected {
-  Header, after_saying, left_out_by, limit_line, lowered_limit, refused, refused_for_budget,
-  refused_for_line, refused_for_region, refused_for_required, refused_for_slab, refused_for_sums,
-  refused_for_table, took_nothing,
+  Header, after_saying, index_formula, left_out_by, limit_line, lowered_limit, refused,
+  refused_for_budget, refused_for_line, refused_for_region, refused_for_required, refused_for_slab,
+  refused_for_sums, refused_for_table, took_nothing,
+}
+import ./runs/printed {
+  Table, class_bytes_in, classes_in, largest_class_in, left_out_in, limit_in, lost_in, requested_in,
+  rows_in, table_in, totals_in,
 }
 
 const sample = "# size count\n8 100\n24 50\n30 40\n100 10\n1000\n"
@@ -64,12 +68,12 @@ test "every line of a file is counted once, or is refused by its number" (seed: 
   bad_at = rng.below(lines.size + 1)
   lines.insert(bad_at, ["8 1 1", "8x", "-8", "8 1e3", "0x10", "8,1", "8\u{a0}1"][rng.below(7)])
   bad = start + lines.join("\n") + end
-  expected = List.filled_by(counts.size, size => (size, counts[size])).filter(bin => bin.1 > 0)
+  expected =
+    List.filled_by(counts.size, size => (size, counts[size])).filter(((_, count)) => count > 0)
   with_tool(() => {
     write_file("good", good)
     result = run_command("good -a 1 --no-test")
-    rows = numbers_in(part_of(result.stdout, "slabs\n", "\n\n"))
-    expect rows.map(row => (row[1], row[2])) == expected
+    expect rows_in(result.stdout).map(row => (row.size, row.requests)) == expected
     expect run_command("-a 1 --no-test", input: good) == result
     expect run_command("--no-test", input: bad) == refused_for_line(bad_at + 1)
   })
@@ -140,8 +144,9 @@ test "a table of many classes is printed whole, with its size in wide entries" w
   input = List.filled_by(300, at => "{at + 1}\n").join("")
   with_tool(() => {
     printed = run_command("-a 1 -n 300 --no-test", input: input).stdout
-    expect expand_runs(part_of(printed, "602 bytes: class = table[(size + 0) >> 0]", "\n\n"))
-      == List.filled_by(301, size => max(size - 1, 0))
+    expect printed.contains("lookup table of 602 bytes: class = table[(size + 0) >> 0]\n")
+    expect table_in(printed)
+      == Table { bytes: 602, shift: 0, entries: List.filled_by(301, size => max(size - 1, 0)) }
   })
 }
 
@@ -197,28 +202,6 @@ test "a C header, worked by hand" with scenarios {
   })
 }
 
-// The whole numbers on each line of the text that has any.
-fn numbers_in(text: Str) -> List<List<Int>> {
-  text.lines()
-    .map(line => line.replace(",", "").words().filter_map(word => word.to_int()))
-    .filter(numbers => not numbers.is_empty())
-}
-
-fn part_of(text: Str, after: Str, before: Str) -> Text {
-  (text.cut_text(after).1 else panic("there's no {after}")).cut_text(before).0
-}
-
-// Expands the report's `3*2 4` to 3, 3, 4.
-fn expand_runs(runs: Str) -> List<Int> {
-  var entries = List<Int>()
-  for run in runs.words() {
-    (entry, times) = run.cut('*')
-    entries.grow_by((times else "1").to_int() else 0, entry.to_int() else -1)
-  }
-
-  entries
-}
-
 // Several choices of classes can tie, so the model takes those from the report. classes.tests
 // checks that they're the best.
 test "every number that's printed agrees with a plain model" (seed: u32) with scenarios {
@@ -234,38 +217,29 @@ test "every number that's printed agrees with a plain model" (seed: u32) with sc
   options = "-a {alignment} -n {budget} --page {page} --max-pages {max_pages}"
   with_tool(() => {
     printed = run_command(options, input: input).stdout
-    rows = numbers_in(part_of(printed, "slabs\n", "\n\n"))
-    sizes = rows.map(row => row[1])
+    sizes = classes_in(printed)
     model = plain.design(requests, sizes, page, max_pages)
-    expect rows == model.rows and sizes.all(size => size % alignment == 0)
+    expect rows_in(printed) == model.rows and totals_in(printed) == model.totals
+    expect sizes.all(size => size % alignment == 0)
     expect sizes.size
       == min(budget, Set.of(requests.map(size => max(size, 1).round_up(alignment))).size)
-    expect numbers_in(part_of(printed, "share\n", "measured"))
-      == model.totals.map(bytes => List.filled(2, bytes))
+    expect table_in(printed)
+      == Table { bytes: model.table.size, shift: model.shift, entries: model.table }
+    expect printed.contains(" bytes: class = table[{index_formula(model.shift)}]\n")
 
-    formula = "table[(size + {(1 << model.shift) - 1}) >> {model.shift}]"
-    expect expand_runs(part_of(printed, "{model.table.size} bytes: class = {formula}", "\n\n"))
-      == model.table
-
-    header = run_command("{options} --format c", input: input).stdout
-    expect numbers_in(part_of(header, "/*", "static")) == [
-      [model.totals[1], model.totals[0]],
-      [sizes.size],
-      [sizes[sizes.size - 1]],
-      [alignment],
-      [page],
-    ]
-
-    for (name, numbers) in [
-      ("bytes", sizes),
-      ("pages", model.rows.map(row => row[4])),
-      ("table", model.table),
-    ] {
-      expect numbers_in(part_of(header, "size_class_{name}[{numbers.size}] =", "};")).join([])
-        == numbers
+    header = Header {
+      lost: model.totals.lost,
+      requested: model.totals.requested,
+      limit: largest_class_in(printed),
+      alignment,
+      page,
+      sizes,
+      pages: model.rows.map(row => row.pages),
+      table: model.table,
+      shift: model.shift,
     }
 
-    expect header.contains("return size_class_{formula};")
+    expect run_command("{options} --format c", input: input).stdout == header.text()
   })
 }
 
@@ -331,9 +305,7 @@ test "an allocator that goes by the header serves what was counted, and loses wh
 
   with_tool(() => {
     header = run_command("{options} --format c", input: input).stdout
-    numbers = numbers_in(part_of(header, "/*", "static"))
-    (promised, limit) = (numbers[0], numbers[2][0])
-    sizes = numbers_in(part_of(header, "size_class_bytes", "};")).join([])
+    (limit, sizes) = (limit_in(header), class_bytes_in(header))
     var lost = 0, requested = 0
     for (size, count) in bins {
       expect (size <= limit) == (size <= (max_size else size))
@@ -344,7 +316,7 @@ test "an allocator that goes by the header serves what was counted, and loses wh
       requested += count * size
     }
 
-    expect promised == [lost, requested]
+    expect lost_in(header) == lost and requested_in(header) == requested
 
     largest = sizes[sizes.size - 1]
     expect limit == min(largest, max_size else largest)
@@ -606,20 +578,19 @@ test "with both options, the numbers agree with a plain model, and no size loses
   options = "--max-step {percent} --require {required[0]},{required[1]} --require {required[2]}"
   with_tool(() => {
     printed = run_command("{common} {options}", input: input).stdout
-    rows = numbers_in(part_of(printed, "slabs\n", "\n\n"))
-    sizes = rows.map(row => row[1])
+    sizes = classes_in(printed)
     model = plain.design(requests, sizes, 32, max_pages)
-    expect rows == model.rows and required.all(size => sizes.has(size))
-    expect numbers_in(part_of(printed, "share\n", "measured"))
-      == model.totals.map(bytes => List.filled(2, bytes))
-    expect expand_runs(part_of(printed, ">> {model.shift}]", "\n\n")) == model.table
+    expect rows_in(printed) == model.rows and totals_in(printed) == model.totals
+    expect required.all(size => sizes.has(size))
+    expect table_in(printed)
+      == Table { bytes: model.table.size, shift: model.shift, entries: model.table }
 
     for size in 0..=sizes[sizes.size - 1] {
       lost = sizes[model.table[size.ceil_div(alignment)]] - size
       expect 0 <= lost <= max(alignment, size * percent / 100)
     }
 
-    baseline = numbers_in(part_of(run_command(common, input: input).stdout, "lost to", "\n"))[0][0]
+    baseline = totals_in(run_command(common, input: input).stdout).lost
     expect printed.contains("rounding would lose {baseline} bytes\n\nlookup")
   })
 }
@@ -834,22 +805,20 @@ test "--trim agrees with a plain model, and every request is accounted for" (see
   with_tool(() => {
     printed = run_command(options, input: input)
     header = run_command("{options} --format c", input: input)
-    numbers = numbers_in(part_of(header.stdout, "/*", "static"))
-    (promised, limit) = (numbers[0], numbers[2][0])
-    rows = numbers_in(part_of(printed.stdout, "slabs\n", "\n\n"))
-    ending = if limit < rows[rows.size - 1][1] { limit_line(limit) } else { "" }
+    (limit, rows) = (limit_in(header.stdout), rows_in(printed.stdout))
+    ending = if limit < largest_class_in(printed.stdout) { limit_line(limit) } else { "" }
     expect printed == CommandResult {
       stdout: run_command(common, input: one_per_line(kept)).stdout + ending,
       stderr: left_out_by("--max-size", requests.size - within.size)
         + said_by_trim(within, spare, required, limit),
     }
 
-    counts = printed.stderr.lines().filter(line => line.contains("left out")).join("\n")
-    expect numbers_in(counts).join([]).sum() + rows.sum(row => row[2]) == requests.size
+    expect left_out_in(printed.stderr) + rows.sum(row => row.requests) == requests.size
 
     expect header.stderr == printed.stderr
     expect requests.filter(size => size <= limit) == kept
-    expect promised == [rows.sum(row => row[3]), kept.sum()]
+    expect lost_in(header.stdout) == rows.sum(row => row.rounding)
+    expect requested_in(header.stdout) == kept.sum()
   })
 }
 
@@ -921,10 +890,6 @@ fn draw_run(seed: u32) -> DrawnRun {
 
 fn DrawnRun.run_with(self, more_options: Str) -> CommandResult {
   run_command("{@options} {more_options}", input: one_per_line(@requests))
-}
-
-fn limit_in(header: Str) -> Int {
-  numbers_in(part_of(header, "#define SIZE_CLASS_MAX", "\n"))[0][0]
 }
 
 // All that --trim should write, given the header's limit.
@@ -1058,24 +1023,19 @@ test "an allocator that goes by the report serves what was counted, and loses wh
   drawn = draw_run(seed)
   with_tool(() => {
     printed = drawn.run_with("").stdout
-    sizes = numbers_in(part_of(printed, "slabs\n", "\n\n")).map(row => row[1])
-    step = 1 << numbers_in(part_of(printed, ">> ", "]"))[0][0]
-    entries = expand_runs(part_of(printed, "]\n", "the classes"))
-    table_end = (entries.size - 1) * step
-    limit = if printed.cut_text("at most").1 is some(rest) {
-      numbers_in(rest)[0][0]
-    } else {
-      table_end
-    }
+    (sizes, table) = (classes_in(printed), table_in(printed))
+    step = 1 << table.shift
+    table_end = (table.entries.size - 1) * step
+    limit = table.limit else table_end
 
     served = drawn.requests.filter(size => size <= limit)
     expect served == drawn.kept
-    expect served.sum(size => sizes[entries[size.ceil_div(step)]] - size)
-      == numbers_in(part_of(printed, "lost to", "\n"))[0][0]
+    expect served.sum(size => sizes[table.entries[size.ceil_div(step)]] - size)
+      == totals_in(printed).lost
 
     expect limit == limit_in(drawn.run_with("--format c").stdout)
     expect limit <= table_end and limit <= (drawn.max_size else limit)
-    expect printed.ends_with(limit_line(limit)) == (limit < sizes[sizes.size - 1])
+    expect printed.ends_with(limit_line(limit)) == (limit < largest_class_in(printed))
   })
 }
 
@@ -1104,9 +1064,8 @@ test "a table's refusal names the option that its largest class comes from" (see
   drawn = draw_run(seed)
   with_tool(() => {
     accepted = drawn.run_with("")
-    rows = numbers_in(part_of(accepted.stdout, "slabs\n", "\n\n"))
-    bytes = numbers_in(part_of(accepted.stdout, "lookup table of", ":"))[0][0]
-    expected = if drawn.required.has(rows[rows.size - 1][1]) {
+    bytes = table_in(accepted.stdout).bytes
+    expected = if drawn.required.has(largest_class_in(accepted.stdout)) {
       refused_for_required("{bytes} bytes")
     } else {
       refused_for_table("{bytes} bytes")

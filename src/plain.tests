@@ -1,16 +1,24 @@
 // A slow model of what the command prints. It takes one request at a time, and shares no code with
 // the program.
 
-pub data PlainDesign {
-  rows: List<List<Int>>,  // As in the report, one for each class.
-  totals: List<Int>,      // Requested, lost to rounding, unused in slabs, and all slabs.
-  shift: Int,
-  table: List<Int>,
+// The report's columns for one class.
+pub data Row {
+  class: Int,
+  size: Int,
+  requests: Int,
+  rounding: Int,
+  pages: Int,
+  blocks: Int,
+  slabs: Int,
 }
+
+pub data Totals { requested: Int, lost: Int, unused: Int, all: Int }
+
+pub data PlainDesign { rows: List<Row>, totals: Totals, shift: Int, table: List<Int> }
 
 // `requests` has the size of each request, and `classes` ascends.
 pub fn design(requests: [Int], classes: [Int], page: Int, max_pages: Int) -> PlainDesign {
-  var rows = List<List<Int>>(), lost = 0, carved = 0
+  var rows = List<Row>(), lost = 0, carved = 0
   for index, class in classes {
     served = requests.filter(size => class_of(classes, size) == index)
     waste = served.sum(size => class - size)
@@ -20,7 +28,16 @@ pub fn design(requests: [Int], classes: [Int], page: Int, max_pages: Int) -> Pla
       best_slabs(class, served.size, page, max_pages)
     }
 
-    rows.push([index, class, served.size, waste, pages, pages * page / class, total / pages])
+    rows.push(Row {
+      class: index,
+      size: class,
+      requests: served.size,
+      rounding: waste,
+      pages,
+      blocks: pages * page / class,
+      slabs: total / pages,
+    })
+
     lost += waste
     carved += total * page
   }
@@ -32,7 +49,8 @@ pub fn design(requests: [Int], classes: [Int], page: Int, max_pages: Int) -> Pla
   for size in 0..=classes[classes.size - 1] by 1 << shift { table.push(class_of(classes, size)) }
 
   requested = requests.sum()
-  PlainDesign { rows, totals: [requested, lost, carved - requested - lost, carved], shift, table }
+  totals = Totals { requested, lost, unused: carved - requested - lost, all: carved }
+  PlainDesign { rows, totals, shift, table }
 }
 
 fn class_of(classes: [Int], size: Int) -> Int {
