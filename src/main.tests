@@ -1,7 +1,9 @@
 // These tests run the real main on a simulated machine.
 import random
 import server/scenarios { CommandResult, run_command, write_file }
+import ./histogram { Bin }
 import ./plain
+import ./runs/drawn { DrawnRun, draw_lines, draw_run }
 import ./runs/expected {
   Header, after_saying, index_formula, left_out_by, limit_line, lowered_limit, refused,
   refused_for_budget, refused_for_line, refused_for_region, refused_for_required, refused_for_slab,
@@ -202,30 +204,29 @@ test "a C header, worked by hand" with scenarios {
   })
 }
 
+fn expect_agreement(report: Str, model: plain.PlainDesign) {
+  expect rows_in(report) == model.rows and totals_in(report) == model.totals
+  expect table_in(report)
+    == Table { bytes: model.table.size, shift: model.shift, entries: model.table }
+  expect report.contains(" bytes: class = table[{index_formula(model.shift)}]\n")
+}
+
 // Several choices of classes can tie, so the model takes those from the report. classes.tests
 // checks that they're the best.
 test "every number that's printed agrees with a plain model" (seed: u32) with scenarios {
-  var rng = random.new(seed), requests = List<Int>(), input = ""
-  for _ in 0..=rng.below(40) {
-    (size, count) = (rng.below(400), 1 + rng.below(20))
-    requests.grow_by(count, size)
-    input.add("{size} {count}\n")
-  }
-
+  var rng = random.new(seed)
+  lines = draw_lines(edit rng, lines: 40, sizes: 400, counts: 20)
   (alignment, budget) = (1 << rng.below(6), 1 + rng.below(24))
   (page, max_pages) = (32 << rng.below(4), 1 + rng.below(20))
-  options = "-a {alignment} -n {budget} --page {page} --max-pages {max_pages}"
+  drawn = DrawnRun { lines, alignment, budget, page, max_pages }
   with_tool(() => {
-    printed = run_command(options, input: input).stdout
+    printed = drawn.run().stdout
     sizes = classes_in(printed)
-    model = plain.design(requests, sizes, page, max_pages)
-    expect rows_in(printed) == model.rows and totals_in(printed) == model.totals
+    model = plain.design(drawn.requests(), sizes, page, max_pages)
+    expect_agreement(printed, model)
     expect sizes.all(size => size % alignment == 0)
     expect sizes.size
-      == min(budget, Set.of(requests.map(size => max(size, 1).round_up(alignment))).size)
-    expect table_in(printed)
-      == Table { bytes: model.table.size, shift: model.shift, entries: model.table }
-    expect printed.contains(" bytes: class = table[{index_formula(model.shift)}]\n")
+      == min(budget, Set.of(lines.map(line => max(line.size, 1).round_up(alignment))).size)
 
     header = Header {
       lost: model.totals.lost,
@@ -239,7 +240,7 @@ test "every number that's printed agrees with a plain model" (seed: u32) with sc
       shift: model.shift,
     }
 
-    expect run_command("{options} --format c", input: input).stdout == header.text()
+    expect drawn.run("--format c").stdout == header.text()
   })
 }
 
@@ -295,28 +296,28 @@ test "--max-size lowers SIZE_CLASS_MAX, unrounded, and changes no other line" wi
 test "an allocator that goes by the header serves what was counted, and loses what it says" (
   seed: u32,
 ) with scenarios {
-  var rng = random.new(seed), bins = List<(Int, Int)>()
-  for _ in 0..=rng.below(20) { bins.push((rng.below(200), 1 + rng.below(20))) }
+  var rng = random.new(seed)
+  lines = draw_lines(edit rng, lines: 20, sizes: 200, counts: 20)
+  max_size: Int? = if rng.below(5) == 0 {
+    none
+  } else {
+    lines[0].size + rng.below(3) * rng.below(40)
+  }
 
-  input = bins.map(((size, count)) => "{size} {count}\n").join("")
-  max_size: Int? = if rng.below(5) == 0 { none } else { bins[0].0 + rng.below(3) * rng.below(40) }
-  var options = "-a {1 << rng.below(7)} -n {1 + rng.below(6)} --page 64"
-  if max_size is some(bytes) { options.add(" --max-size {bytes}") }
-
+  drawn = DrawnRun { lines, alignment: 1 << rng.below(7), budget: 1 + rng.below(6), max_size }
   with_tool(() => {
-    header = run_command("{options} --format c", input: input).stdout
+    header = drawn.run("--format c").stdout
     (limit, sizes) = (limit_in(header), class_bytes_in(header))
-    var lost = 0, requested = 0
-    for (size, count) in bins {
-      expect (size <= limit) == (size <= (max_size else size))
-      if size > limit { continue }
+    served = drawn.requests().filter(size => size <= limit)
+    expect served == drawn.within()
 
+    var lost = 0
+    for size in served {
       class = sizes.filter(class => class >= size).min() else panic("no class holds {size}")
-      lost += count * (class - size)
-      requested += count * size
+      lost += class - size
     }
 
-    expect lost_in(header) == lost and requested_in(header) == requested
+    expect lost_in(header) == lost and requested_in(header) == served.sum()
 
     largest = sizes[sizes.size - 1]
     expect limit == min(largest, max_size else largest)
@@ -565,32 +566,25 @@ test "with a bound on the steps, --max-table goes by the classes that are chosen
 test "with both options, the numbers agree with a plain model, and no size loses too much" (
   seed: u32,
 ) with scenarios {
-  var rng = random.new(seed), requests = List<Int>(), input = ""
-  for _ in 0..=rng.below(20) {
-    (size, count) = (rng.below(400), 1 + rng.below(20))
-    requests.grow_by(count, size)
-    input.add("{size} {count}\n")
-  }
-
+  var rng = random.new(seed)
+  lines = draw_lines(edit rng, lines: 20, sizes: 400, counts: 20)
   (alignment, percent, max_pages) = (4 << rng.below(4), 25 + rng.below(76), 1 + rng.below(8))
   required = List.filled_by(3, _ => alignment * (1 + rng.below(500 / alignment)))
-  common = "-a {alignment} -n {28 + rng.below(4)} --page 32 --max-pages {max_pages}"
-  options = "--max-step {percent} --require {required[0]},{required[1]} --require {required[2]}"
+  without = DrawnRun { lines, alignment, budget: 28 + rng.below(4), page: 32, max_pages }
+  drawn = DrawnRun { ..without, required: [required[..2], required[2..]], max_step: percent }
   with_tool(() => {
-    printed = run_command("{common} {options}", input: input).stdout
+    printed = drawn.run().stdout
     sizes = classes_in(printed)
-    model = plain.design(requests, sizes, 32, max_pages)
-    expect rows_in(printed) == model.rows and totals_in(printed) == model.totals
+    model = plain.design(drawn.requests(), sizes, drawn.page, max_pages)
+    expect_agreement(printed, model)
     expect required.all(size => sizes.has(size))
-    expect table_in(printed)
-      == Table { bytes: model.table.size, shift: model.shift, entries: model.table }
 
-    for size in 0..=sizes[sizes.size - 1] {
+    for size in 0..=largest_class_in(printed) {
       lost = sizes[model.table[size.ceil_div(alignment)]] - size
       expect 0 <= lost <= max(alignment, size * percent / 100)
     }
 
-    baseline = totals_in(run_command(common, input: input).stdout).lost
+    baseline = totals_in(without.run().stdout).lost
     expect printed.contains("rounding would lose {baseline} bytes\n\nlookup")
   })
 }
@@ -786,31 +780,30 @@ test "the budget, --max-table and 2^60 go by the requests that --trim kept" with
   })
 }
 
-fn one_per_line(requests: [Int]) -> Text { requests.map(size => "{size}\n").join("") }
-
 // The sizes are close together, so N often ends inside a size, and a class often holds a stray.
 test "--trim agrees with a plain model, and every request is accounted for" (seed: u32)
     with scenarios {
-  var rng = random.new(seed), requests = List<Int>()
-  for _ in 0..=rng.below(15) { requests.grow_by(1 + rng.below(4), rng.below(100)) }
+  var rng = random.new(seed)
+  lines = draw_lines(edit rng, lines: 15, sizes: 100, counts: 4)
+  common = DrawnRun { lines, is_one_per_line: true, alignment: 1 << rng.below(6) }
+  uncut = match rng.below(4) {
+    0 => DrawnRun { ..common, budget: 1 }
+    1 => DrawnRun { ..common, budget: 4 }
+    2 => DrawnRun { ..common, budget: 3, required: [[128]] }
+    else => DrawnRun { ..common, budget: 9, max_step: 100 }
+  }
 
-  max_size = requests[0] + rng.below(150)
-  within = requests.filter(size => size <= max_size)
-  spare = rng.below(within.size)
-  kept = plain.trim(within, spare)
-  rules = ["-n 1", "-n 4", "-n 3 --require 128", "-n 9 --max-step 100"][rng.below(4)]
-  required: List<Int> = if rules.contains("--require") { [128] } else { [] }
-  common = "-a {1 << rng.below(6)} --page 64 {rules}"
-  (options, input) = ("{common} --max-size {max_size} --trim {spare}", one_per_line(requests))
+  var drawn = DrawnRun { ..uncut, max_size: lines[0].size + rng.below(150) }
+  drawn.trim = rng.below(drawn.within().size)
+  (requests, kept) = (drawn.requests(), drawn.kept())
+  just_kept = DrawnRun { ..uncut, lines: kept.map(size => Bin { size, count: 1 }) }
   with_tool(() => {
-    printed = run_command(options, input: input)
-    header = run_command("{options} --format c", input: input)
+    (printed, header) = (drawn.run(), drawn.run("--format c"))
     (limit, rows) = (limit_in(header.stdout), rows_in(printed.stdout))
     ending = if limit < largest_class_in(printed.stdout) { limit_line(limit) } else { "" }
     expect printed == CommandResult {
-      stdout: run_command(common, input: one_per_line(kept)).stdout + ending,
-      stderr: left_out_by("--max-size", requests.size - within.size)
-        + said_by_trim(within, spare, required, limit),
+      stdout: just_kept.run().stdout + ending,
+      stderr: said_of_left_out(drawn, limit),
     }
 
     expect left_out_in(printed.stderr) + rows.sum(row => row.requests) == requests.size
@@ -858,51 +851,22 @@ test "a header whose largest required size was trimmed, worked by hand" with sce
   })
 }
 
-// A run that has at least one request left after its options. The sizes are close together, so the
-// limit often falls on or beside a class.
-data DrawnRun {
-  requests: List<Int>,
-  within: List<Int>,  // Those that --max-size keeps.
-  kept: List<Int>,    // Those that --trim keeps too.
-  max_size: Int?,
-  spare: Int,
-  required: List<Int>,
-  options: Text,
+// All that --max-size and --trim should write, given the header's limit.
+fn said_of_left_out(drawn: DrawnRun, limit: Int) -> Text {
+  left_out_by("--max-size", drawn.requests().size - drawn.within().size)
+    + said_by_trim(drawn, limit)
 }
 
-fn draw_run(seed: u32) -> DrawnRun {
-  var rng = random.new(seed), requests = List<Int>()
-  for _ in 0..=rng.below(10) { requests.grow_by(1 + rng.below(4), rng.below(40)) }
+fn said_by_trim(drawn: DrawnRun, limit: Int) -> Text {
+  if (drawn.trim else 0) == 0 { return "" }
 
-  max_size: Int? = if rng.below(2) == 0 { none } else { requests[0] + rng.below(20) }
-  within = requests.filter(size => size <= (max_size else size))
-  spare = rng.below(within.size)
-  alignment = 1 << rng.below(5)
-  required = List.filled_by(rng.below(4), _ => alignment * (1 + rng.below(48 / alignment)))
-
-  var options = "-a {alignment} --page 64 --trim {spare}"
-  if max_size is some(bytes) { options.add(" --max-size {bytes}") }
-  for size in required { options.add(" --require {size}") }
-  if rng.below(3) == 0 { options.add(" --max-step 100") }
-
-  DrawnRun { requests, within, kept: plain.trim(within, spare), max_size, spare, required, options }
-}
-
-fn DrawnRun.run_with(self, more_options: Str) -> CommandResult {
-  run_command("{@options} {more_options}", input: one_per_line(@requests))
-}
-
-// All that --trim should write, given the header's limit.
-fn said_by_trim(within: [Int], spare: Int, required: [Int], limit: Int) -> Text {
-  if spare == 0 { return "" }
-
-  kept = plain.trim(within, spare)
+  (within, kept) = (drawn.within(), drawn.kept())
   if kept == within {
     largest = within.max() else panic("a run has requests")
     return took_nothing(within.count(size => size == largest), largest)
   }
 
-  unserved = required.filter(size => size > limit)
+  unserved = drawn.required_sizes().filter(size => size > limit)
   left_out_by("--trim", within.size - kept.size)
     + if unserved.max() is some(size) { lowered_limit(limit, size) } else { "" }
 }
@@ -910,15 +874,12 @@ fn said_by_trim(within: [Int], spare: Int, required: [Int], limit: Int) -> Text 
 test "what --trim did is said in either format, and before any refusal" (seed: u32) with scenarios {
   drawn = draw_run(seed)
   with_tool(() => {
-    header = drawn.run_with("--format c")
-    said = left_out_by("--max-size", drawn.requests.size - drawn.within.size)
-      + said_by_trim(drawn.within, drawn.spare, drawn.required, limit_in(header.stdout))
-    for result in [header, drawn.run_with("")] {
-      expect result.exit_code == 0 and result.stderr == said
-    }
+    header = drawn.run("--format c")
+    said = said_of_left_out(drawn, limit_in(header.stdout))
+    for result in [header, drawn.run()] { expect result.exit_code == 0 and result.stderr == said }
 
     for (options, reason) in [("--max-table 1", "the lookup table"), ("--region 1", "a slab")] {
-      result = drawn.run_with(options)
+      result = drawn.run(options)
       expect result.exit_code == 2 and result.stderr.starts_with("{said}sizeclass: {reason}")
     }
   })
@@ -1022,18 +983,18 @@ test "an allocator that goes by the report serves what was counted, and loses wh
 ) with scenarios {
   drawn = draw_run(seed)
   with_tool(() => {
-    printed = drawn.run_with("").stdout
+    printed = drawn.run().stdout
     (sizes, table) = (classes_in(printed), table_in(printed))
     step = 1 << table.shift
     table_end = (table.entries.size - 1) * step
     limit = table.limit else table_end
 
-    served = drawn.requests.filter(size => size <= limit)
-    expect served == drawn.kept
+    served = drawn.requests().filter(size => size <= limit)
+    expect served == drawn.kept()
     expect served.sum(size => sizes[table.entries[size.ceil_div(step)]] - size)
       == totals_in(printed).lost
 
-    expect limit == limit_in(drawn.run_with("--format c").stdout)
+    expect limit == limit_in(drawn.run("--format c").stdout)
     expect limit <= table_end and limit <= (drawn.max_size else limit)
     expect printed.ends_with(limit_line(limit)) == (limit < largest_class_in(printed))
   })
@@ -1063,15 +1024,15 @@ test "a table's refusal names the option that its largest class comes from" (see
     with scenarios {
   drawn = draw_run(seed)
   with_tool(() => {
-    accepted = drawn.run_with("")
+    accepted = drawn.run()
     bytes = table_in(accepted.stdout).bytes
-    expected = if drawn.required.has(largest_class_in(accepted.stdout)) {
+    expected = if drawn.required_sizes().has(largest_class_in(accepted.stdout)) {
       refused_for_required("{bytes} bytes")
     } else {
       refused_for_table("{bytes} bytes")
     }
 
-    expect drawn.run_with("--max-table {bytes - 1}") == after_saying(accepted.stderr, expected)
+    expect drawn.run("--max-table {bytes - 1}") == after_saying(accepted.stderr, expected)
   })
 }
 
