@@ -1,103 +1,22 @@
 // These tests run the real main on a simulated machine.
 import random
-import server/scenarios { CommandResult, run_command, write_file }
+import server/scenarios { CommandResult, run_command }
 import ./histogram { Bin }
 import ./plain
 import ./runs/drawn { DrawnRun, draw_lines, draw_run }
 import ./runs/expected {
   Header, after_saying, index_formula, left_out_by, limit_line, lowered_limit, refused,
-  refused_for_budget, refused_for_line, refused_for_region, refused_for_required, refused_for_slab,
-  refused_for_sums, refused_for_table, took_nothing,
+  refused_for_budget, refused_for_required, refused_for_sums, refused_for_table, took_nothing,
 }
 import ./runs/printed {
   Table, class_bytes_in, classes_in, largest_class_in, left_out_in, limit_in, lost_in, requested_in,
   rows_in, table_in, totals_in,
 }
 
-const sample = "# size count\n8 100\n24 50\n30 40\n100 10\n1000\n"
+pub const sample = "# size count\n8 100\n24 50\n30 40\n100 10\n1000\n"
 
-fn with_tool(scene: fn()) {
+pub fn with_tool(scene: fn()) {
   scenarios.run(main, autostart: false, files: [("in", sample)], scene)
-}
-
-test "a histogram comes from a file or from standard input" with scenarios {
-  with_tool(() => {
-    from_file = run_command("in")
-    expect from_file.stdout.starts_with("4 classes, aligned to 16, on pages of 4096\n")
-    expect run_command("", input: sample) == from_file
-    expect run_command("-", input: sample.replace("\n", "\r\n")) == from_file
-  })
-}
-
-test "input that can't be used is refused" with scenarios {
-  with_tool(() => {
-    expect run_command("x") == refused("\"x\": no such file or folder")
-    expect run_command("", input: "8 1\n\n8 x\n") == refused_for_line(3)
-    expect run_command("-", input: "# sizes\n24 10\n\n40 1 1\n") == refused_for_line(4)
-    expect run_command("", input: "8 100 # a\r24 50\r4000 1\r")
-      == refused("line 1: a carriage return is inside it: end lines with LF or CR LF")
-    expect run_command("", input: "# nothing\n8 0\n")
-      == refused("there are no requests to design for")
-  })
-}
-
-// Returns one line, in any of the ways that it may be written, and adds what it asks for to
-// `counts`.
-fn random_line(edit rng: random.Rng, edit counts: List<Int>) -> Text {
-  gap = ["", " ", "\t", " \t  "][rng.below(4)]
-  comment = ["", "", "#", "# 7 7", "#é # 9"][rng.below(5)]
-  (size, count) = (1 + rng.below(counts.size - 1), rng.below(3) * rng.below(1 << 30))
-  (words, asked) = match rng.below(4) {
-    0 => ("", 0)
-    1 => ("{size}", 1)
-    2 => ("{size} {gap}{count}", count)
-    else => ("00{size}\t0{count}", count)
-  }
-
-  counts[size] += asked
-  "{gap}{words}{gap}{comment}{if rng.below(2) == 0 { "" } else { "\r" }}"
-}
-
-// The longer files take several reads. With a class for each size, the report lists the histogram.
-test "every line of a file is counted once, or is refused by its number" (seed: u32)
-    with scenarios {
-  var rng = random.new(seed), counts = List.filled(30, 0), lines: List<Text> = ["1"]
-  counts[1] = 1
-  for _ in 0..rng.below([4, 40, 1500][seed % 3]) { lines.push(random_line(edit rng, edit counts)) }
-
-  (start, end) = (["", "\u{feff}"][rng.below(2)], ["", "\n"][rng.below(2)])
-  good = start + lines.join("\n") + end
-  bad_at = rng.below(lines.size + 1)
-  lines.insert(bad_at, ["8 1 1", "8x", "-8", "8 1e3", "0x10", "8,1", "8\u{a0}1"][rng.below(7)])
-  bad = start + lines.join("\n") + end
-  expected =
-    List.filled_by(counts.size, size => (size, counts[size])).filter(((_, count)) => count > 0)
-  with_tool(() => {
-    write_file("good", good)
-    result = run_command("good -a 1 --no-test")
-    expect rows_in(result.stdout).map(row => (row.size, row.requests)) == expected
-    expect run_command("-a 1 --no-test", input: good) == result
-    expect run_command("--no-test", input: bad) == refused_for_line(bad_at + 1)
-  })
-}
-
-test "a line that's longer than one read is still one line" with scenarios {
-  with_tool(() => {
-    long = "8{" ".repeat(70_000)}100 #{" 7".repeat(40_000)}\n24 50"
-    expect run_command("", input: long) == run_command("", input: "8 100\n24 50\n")
-  })
-}
-
-test "numbers and sums above 2^60 are refused" with scenarios {
-  with_tool(() => {
-    most = 1 << 60
-    expect run_command("--no-test -a 1", input: "1 {most}").exit_code == 0
-    expect run_command("--no-test", input: "{most + 1}")
-      == refused("line 1: a number is above 2^60")
-    expect run_command("--no-test", input: "1 {most}\n1")
-      == refused("line 2: the counts add up to more than 2^60")
-    expect run_command("--no-test -a 2", input: "1 {most}") == refused_for_sums()
-  })
 }
 
 test "a report, worked by hand" with scenarios {
@@ -125,23 +44,6 @@ test "a report, worked by hand" with scenarios {
   })
 }
 
-test "options out of range are refused" with scenarios {
-  with_tool(() => {
-    for options in ["-a 0", "-a 24", "-n 0", "--page 1000", "--page 8", "--max-pages 0"] {
-      result = run_command("in {options}")
-      expect result.exit_code == 2 and result.stdout == ""
-    }
-  })
-}
-
-test "a page may be as small as the alignment, and as large as 1G" with scenarios {
-  with_tool(() => {
-    expect run_command("in --page 16").exit_code == 0
-    expect run_command("in --no-test --page 1G").exit_code == 0
-    expect run_command("in --no-test --page 2G").exit_code == 2
-  })
-}
-
 test "a table of many classes is printed whole, with its size in wide entries" with scenarios {
   input = List.filled_by(300, at => "{at + 1}\n").join("")
   with_tool(() => {
@@ -156,33 +58,6 @@ test "a design whose table isn't small is refused" with scenarios {
   with_tool(() => {
     expect run_command("", input: "16\n2097152\n") == refused_for_table("131073 bytes")
     expect run_command("--max-table 129K", input: "16\n2097152\n").exit_code == 0
-  })
-}
-
-test "the region's size can be chosen, and the test can be skipped" with scenarios {
-  with_tool(() => {
-    expect run_command("in --region 8K").stdout.contains("a region of 8192 bytes, in 2 rounds\n")
-    expect run_command("in --region 1K") == refused_for_slab(4096)
-
-    untested = run_command("--no-test", input: "15 1000000000000000").stdout
-    expect untested.contains("lost to rounding   1000000000000000         -    6.25%\n")
-    expect untested.contains("not tested\n")
-  })
-}
-
-test "a region that's too large to address is refused, but only if the heap would fill it"
-    with scenarios {
-  with_tool(() => {
-    expect run_command("-a 1 --region 1000000000G", input: "1 {1 << 60}")
-      == refused_for_region(1073741824000000000)
-    expect run_command("in --region 1000000000G") == run_command("in")
-  })
-}
-
-test "a header is tested too, unless the test is skipped" with scenarios {
-  with_tool(() => {
-    expect run_command("in --format c --region 1K") == refused_for_slab(4096)
-    expect run_command("in --format c --region 1K --no-test") == run_command("in --format c")
   })
 }
 
@@ -324,29 +199,6 @@ test "an allocator that goes by the header serves what was counted, and loses wh
   })
 }
 
-test "a test that's skipped or refused isn't announced, nor are requests that were left out"
-    with scenarios {
-  with_tool(() => {
-    long = "16 {1 << 50}\n"
-    skipped = run_command("--no-test", input: long)
-    expect skipped.exit_code == 0 and skipped.stderr == ""
-    expect run_command("--max-table 1", input: long) == refused_for_table("2 bytes")
-    expect run_command("--region 1K", input: long) == refused_for_slab(4096)
-    expect run_command("--region {1 << 49}", input: long) == refused_for_region(1 << 49)
-    expect run_command("--max-size 8", input: long + "8\n") == CommandResult {
-      stdout: run_command("", input: "8\n").stdout + limit_line(8),
-      stderr: left_out_by("--max-size", 1 << 50),
-    }
-  })
-}
-
-test "every option in bytes takes a unit" with scenarios {
-  with_tool(() => {
-    expect run_command("in --align 1K --page 2M --max-size 1G --max-table 1K --region 2M").stdout
-      .starts_with("1 class, aligned to 1024, on pages of 2097152\n")
-  })
-}
-
 test "required sizes are classes, with or without requests" with scenarios {
   input = "8 5200\n24 9100\n40 3300\n48 7600\n72 1900\n96 850\n"
     + "136 2400\n200 610\n264 420\n520 330\n1032 95\n3000 60\n"
@@ -439,15 +291,6 @@ test "a class with no requests has a slab size, which needn't fit in the region"
   })
 }
 
-test "a required size that isn't a positive multiple of the alignment is refused" with scenarios {
-  with_tool(() => {
-    for list in ["64,100", "0", "-16", "64,", "x", "1.0001K", "64 --require 8", "64 -a 128"] {
-      result = run_command("--require {list}", input: "24 10\n")
-      expect result.exit_code == 2 and result.stdout == "" and result.stderr.contains("--require")
-    }
-  })
-}
-
 test "required classes count against the budget, --max-table and 2^60" with scenarios {
   with_tool(() => {
     expect run_command("in -n 2 --require 32,64,32") == refused_for_budget(3)
@@ -456,7 +299,7 @@ test "required classes count against the budget, --max-table and 2^60" with scen
   })
 }
 
-test "the loss without the options is given even if its table would be too large" with scenarios {
+test "the loss without --require is given even if its table would be too large" with scenarios {
   with_tool(() => {
     expect run_command("-n 2 --max-table 9", input: "16\n4096\n").exit_code == 2
     expect run_command("-n 2 --max-table 9 --require 2K", input: "16\n4096\n").stdout
@@ -493,7 +336,7 @@ test "a bound on the steps adds classes between the requests" with scenarios {
   })
 }
 
-test "both options go into a header, which stays within --max-size" with scenarios {
+test "--require and --max-step go into a header, which stays within --max-size" with scenarios {
   input = "100 50\n1000 3\n1101 9\n"
   header = Header {
     lost: 1472,
@@ -511,15 +354,6 @@ test "both options go into a header, which stays within --max-size" with scenari
       "-a 64 -n 18 --max-step 12.5 --require 1152 --max-size 1100 --format c",
       input: input,
     ) == CommandResult { stdout: header.text(), stderr: left_out_by("--max-size", 9) }
-  })
-}
-
-test "a bound that isn't a percentage is refused" with scenarios {
-  with_tool(() => {
-    for bound in ["100.01", "-1", "12.345", "25%", "x"] {
-      result = run_command("in --max-step {bound}")
-      expect result.exit_code == 2 and result.stdout == "" and result.stderr.contains("--max-step")
-    }
   })
 }
 
@@ -563,7 +397,7 @@ test "with a bound on the steps, --max-table goes by the classes that are chosen
 }
 
 // classes.tests checks that the classes are the best.
-test "with both options, the numbers agree with a plain model, and no size loses too much" (
+test "with --require and --max-step, the numbers agree with a plain model, and no size loses too much" (
   seed: u32,
 ) with scenarios {
   var rng = random.new(seed)
@@ -1043,107 +877,6 @@ test "--trim says why it took nothing, by the requests that --max-size kept" wit
     expect run_command("--trim 2", input: input) == after_saying(said, too_large)
     expect run_command("--trim 2 --max-size 2M", input: input + "5000000 1\n")
       == after_saying(left_out_by("--max-size", 1) + said, too_large)
-  })
-}
-
-test "a file may have comments, blank lines, repeated sizes and no last line ending"
-    with scenarios {
-  text = "# size count\r\n100\t10  # nodes\r\n\r\n024 50\r\n5000 0\r\n  24 25\r\n100"
-  expected = """
-    2 classes, aligned to 16, on pages of 4096
-    class  size  requests  rounding  pages/slab  blocks/slab  slabs
-        0    32        75       600           1          128      1
-        1   112        11       132           1           36      1
-
-    bytes             predicted  measured    share
-    requested              2900      2900   35.40%
-    lost to rounding        732       732    8.94%
-    unused in slabs        4560      4560   55.66%
-    all slabs              8192      8192  100.00%
-    measured in a region of 8192 bytes, in 1 round
-
-    lookup table of 8 bytes: class = table[(size + 15) >> 4]
-      0*3 1*5
-
-    """
-  with_tool(() => {
-    write_file("heaps/live.txt", text)
-    expect run_command("heaps/live.txt") == CommandResult { stdout: expected }
-  })
-}
-
-test "an option that's given twice takes its last value" with scenarios {
-  expected = """
-    3 classes, aligned to 8, on pages of 4096
-    class  size  requests  rounding  pages/slab  blocks/slab  slabs
-        0     8       100         0           1          512      1
-        1    32        90       480           1          128      1
-        2   104        10        40           1           39      1
-
-    bytes             predicted  measured    share
-    requested              4200      4200   34.18%
-    lost to rounding        520       520    4.23%
-    unused in slabs        7568      7568   61.59%
-    all slabs             12288     12288  100.00%
-    measured in a region of 12288 bytes, in 1 round
-
-    lookup table of 14 bytes: class = table[(size + 7) >> 3]
-      0*2 1*3 2*9
-
-    """
-  with_tool(() => {
-    expect run_command("-n 1 -a 64 --classes 3 -a 8", input: "8 100\n24 50\n30 40\n100 10\n")
-      == CommandResult { stdout: expected }
-  })
-}
-
-test "a size drops any fraction of a byte" with scenarios {
-  expected = """
-    2 classes, aligned to 16, on pages of 4096
-    class  size  requests  rounding  pages/slab  blocks/slab  slabs
-        0    32        10        80           1          128      1
-        1  1136         3        30           1            3      1
-
-    bytes             predicted  measured    share
-    requested              3618      3618   44.17%
-    lost to rounding        110       110    1.34%
-    unused in slabs        4464      4464   54.49%
-    all slabs              8192      8192  100.00%
-    measured in a region of 8192 bytes, in 1 round
-
-    lookup table of 72 bytes: class = table[(size + 15) >> 4]
-      0*3 1*69
-    the classes serve only requests of at most 1126 bytes
-
-    """
-  with_tool(() => {
-    expect run_command("--max-size 1.1K", input: "24 10\n1126 3\n1127 2\n")
-      == CommandResult { stdout: expected, stderr: left_out_by("--max-size", 2) }
-  })
-}
-
-test "a heap that's larger than the region is measured in rounds" with scenarios {
-  expected = """
-    2 classes, aligned to 16, on pages of 4096
-    class  size  requests  rounding  pages/slab  blocks/slab  slabs
-        0    32       300      2400           1          128      3
-        1   112        50       600           1           36      2
-
-    bytes             predicted  measured    share
-    requested             12200     12200   59.57%
-    lost to rounding       3000      3000   14.65%
-    unused in slabs        5280      5280   25.78%
-    all slabs             20480     20480  100.00%
-    measured in a region of 8192 bytes, in 3 rounds
-
-    lookup table of 8 bytes: class = table[(size + 15) >> 4]
-      0*3 1*5
-
-    """
-  with_tool(() => {
-    expect run_command("--region 8K", input: "24 300\n100 50\n")
-      == CommandResult { stdout: expected }
-    expect run_command("--region 4K", input: "24 300\n5000 1\n") == refused_for_slab(8192)
   })
 }
 
