@@ -44,8 +44,9 @@ test "no subset of the aligned sizes does better" (seed: u32) {
   for budget in 1..=8 { expect checked_waste(requests, 4, budget) == best[budget] }
 }
 
-// The textbook table, with a row for each budget. Returns the least waste for 1, 2, 3… classes.
-fn plain_least_wastes(bins: [Bin], alignment: Int) -> List<Int> {
+// The textbook table, over just the sizes that were requested. Returns the least that's lost with a
+// budget of 1, 2, 3… classes.
+fn wastes_by_budget_without_rules(bins: [Bin], alignment: Int) -> List<Int> {
   var least = List<Int>()
   var row = List.filled_by(bins.size + 1, end => if end == 0 { 0 } else { 1 << 61 })
   for _ in bins {
@@ -65,7 +66,7 @@ fn plain_least_wastes(bins: [Bin], alignment: Int) -> List<Int> {
 }
 
 fn expect_textbook_wastes(requests: Histogram, alignment: Int) {
-  for at, least in plain_least_wastes(requests.bins, alignment) {
+  for at, least in wastes_by_budget_without_rules(requests.bins, alignment) {
     expect checked_waste(requests, alignment, at + 1) == least
   }
 }
@@ -194,7 +195,7 @@ test "many required classes fit with the largest sums, and count toward them" {
 
 // The textbook table again, over every aligned size up to `count` of them. Returns the least that
 // just 0, 1, 2… classes lose.
-fn plain_best(bins: [Bin], rules: Rules, count: Int) -> List<Int?> {
+fn wastes_by_class_count_with_rules(bins: [Bin], rules: Rules, count: Int) -> List<Int?> {
   var runs = List<(Int, Int, Int)>()
   for end in 1..=count {
     for start in 0..end {
@@ -236,5 +237,5 @@ test "with rules, every budget agrees with a table over every aligned size" (see
   odds = [8, 40, 1000][rng.below(3)]
   required = List.filled_by(48, i => alignment * (i + 1)).filter(_ => rng.below(odds) == 0)
   rules = Rules { alignment, required, max_step: random_step(edit rng) }
-  expect_best(requests, rules, plain_best(requests.bins, rules, 50))
+  expect_best(requests, rules, wastes_by_class_count_with_rules(requests.bins, rules, 50))
 }

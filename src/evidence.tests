@@ -1,4 +1,4 @@
-// Bins of 8, 16, 24 and 64 bytes, with 3, 1, 2 and 1 requests.
+// The sizes to try are 8, 16, 24 and 64, and are the smallest to hold 3, 1, 2 and 1 requests.
 fn demand() -> Demand {
   Demand { sizes: [8, 16, 24, 64], before: [0, 3, 4, 6, 7], reaches: [64, 64, 64, 64] }
 }

@@ -10,7 +10,7 @@ pub data Bin { size: Amount, count: Amount }
 
 pub type Histogram { pub readonly bins: List<Bin>, pub readonly requests: Amount }
   where bins.size > 0
-  claim is_sorted(@bins)
+  claim sizes_ascend(@bins)
   claim @requests == @bins.sum(bin => bin.count)
   claim every bin in @bins { bin.count >= 1 }
 
@@ -23,7 +23,7 @@ pub spec fn Histogram.requests_above(self, size: Int) -> Int {
 }
 
 // Whether the sizes ascend, with one bin for each.
-pub spec fn is_sorted(bins: [Bin]) -> Bool {
+pub spec fn sizes_ascend(bins: [Bin]) -> Bool {
   every j in 0..bins.size {
     every i in 0..j { bins[i].size < bins[j].size }
   }

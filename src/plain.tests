@@ -58,7 +58,7 @@ fn class_of(classes: [Int], size: Int) -> Int {
 }
 
 // Lays the blocks out in slabs of each size. Returns the fewest pages in all, and those in a slab.
-fn best_slabs(class: Int, blocks: Int, page: Int, max_pages: Int) -> (Int, Int) {
+pub fn best_slabs(class: Int, blocks: Int, page: Int, max_pages: Int) -> (Int, Int) {
   var choices = List<(Int, Int)>(), pages = 0
   while pages < max_pages or choices.is_empty() {
     pages += 1

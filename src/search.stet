@@ -122,7 +122,7 @@ fn never_wins(demand: Demand, costs: [i128], early: Int, middle: Int, late: Int)
     and late_gap < demand.reaches[early] * late_requests
 }
 
-// Where the runs begin and end, from 0 up to the number of bins.
+// Where the runs begin and end, from 0 up to the number of sizes to try.
 fn Table.cuts(self) -> List<Int> {
   var end = @starts.size - 1
   var cuts: List<Int> = [end]

@@ -13,21 +13,8 @@ expect choose(1 << 60, 1, 4096, 1 << 60) == Slabs { pages: 1 << 48, blocks: 1, c
 test "it agrees with laying the blocks out one by one" {
   for class in 1..=40 {
     for requests in [1, 2, 7, 30] {
-      var totals = List<(Int, Int)>()
-      for pages in 1..=6 {
-        if pages * 8 < class { continue }
-
-        var total = 0, room = 0
-        for _ in 0..requests {
-          if room < class { (total, room) = (total + pages, pages * 8) }
-          room -= class
-        }
-
-        totals.push((total, pages))
-      }
-
       slabs = choose(class, requests, 8, 6)
-      expect totals.min() == (slabs.total_pages(), slabs.pages)
+      expect (slabs.total_pages(), slabs.pages) == plain.best_slabs(class, requests, 8, 6)
     }
   }
 }

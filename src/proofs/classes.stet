@@ -6,7 +6,7 @@ spec fn held_by(bins: [Bin], class: Int) -> Int {
 }
 
 proof fn holds_just_the_first(bins: [Bin], class: Int, count: Int) {
-  require histogram.is_sorted(bins), 0 <= count <= bins.size
+  require histogram.sizes_ascend(bins), 0 <= count <= bins.size
   require count == 0 or max(bins[count - 1].size, 1) <= class
   require count == bins.size or max(bins[count].size, 1) > class
   claim held_by(bins, class) == bins[..count].sum(bin => bin.count)
