@@ -4,8 +4,8 @@ import ../histogram { Bin, Histogram }
 import ./messages { refusal, say }
 import ./options { Options, is_required, requires_none_above }
 
-// The requests to design for. Those that were left out are all above the cutoff, which
-// is --max-size unless --trim lowered it.
+// The requests to design for. Those that were left out are all above the cutoff, which is
+// --max-size unless --trim lowered it.
 pub data Kept { requests: Histogram, cutoff: Int? }
 
 pub fn without_large(requests: Histogram, options: Options) -> Histogram {
@@ -105,6 +105,8 @@ fn cutoff_for_trim(requests: Histogram, spare: Int) -> Int? {
   }
 
   largest = requests.largest_after_trim(spare)
+
+  // The larger a size is, the fewer requests are above it, so that one size divides them all.
   prove every bin in requests.bins {
     (bin.size <= largest) == (requests.requests_above(bin.size - 1) > spare)
   } by {
